@@ -1,0 +1,20 @@
+# Notes
+
+## Open questions about the spec
+- **May a candidate be chosen twice?** The spec says that each added shift is *the* candidate that
+  removes the most shortfall, so every candidate stays on the list, even one that was already used.
+- **What is shortfall?** The spec names no wanted depth, so the input gives one. A pixel's shortfall
+  is the time by which it's below that depth, and the target's is the sum over its pixels.
+- **Should a longer candidate pay for its time?** It doesn't. Candidates are compared by the
+  shortfall that they remove, and not by that amount for each second.
+- **When does a plan end?** When no candidate removes any shortfall, or at the user's limit.
+
+## Rules that must always hold
+1. The areas at all exposure totals add up exactly to my target's area.
+2. The area shown for a total is the number of target pixels that got exactly that much exposure.
+3. A dead pixel or a gap contributes nothing, even where two defects overlap.
+4. Each added shift is the candidate that removes the most remaining shortfall at that step.
+5. I'm never told to take an exposure that removes no shortfall, and the plan never stops short of
+   my limit while a candidate would still help.
+6. The thin patches are exactly the pixels that are still below the depth, each of them once.
+7. A mistake in my input is refused with its line, and never turned into a plan.
