@@ -1,0 +1,130 @@
+// A value for each whole-numbered position on an axis, stored as runs of equal values. The work on
+// a line grows with the number of runs, and not with the number of pixels. A line of lines is a
+// picture of the plane: strips along x, each of which has runs along y.
+
+// A run starts where the one before it ends, and doesn't include `end`.
+pub data Run<T> { end: Int, value: T }
+
+// The first run reaches back without limit, and `rest` is the value after the last run.
+pub data Line<T> { runs: List<Run<T>>, rest: T }
+
+// The index of the run that holds a position, or the number of runs if the position is after them.
+pub spec fn Line.index_at(self, position: Int) -> Int {
+  claim 0 <= result <= @runs.size
+
+  @runs.find_where(run => position < run.end) else @runs.size
+}
+
+// What a line means. Claims are written in terms of this.
+pub spec fn Line.at(self, position: Int) -> T {
+  index = @index_at(position)
+  if index < @runs.size { @runs[index].value } else { @rest }
+}
+
+// Like `index_at`, for a caller that has already passed the runs before `from`.
+inline fn Line.seek(self, from: Size, position: Int) -> Size {
+  proved require from <= @index_at(position)
+  claim result == @index_at(position)
+
+  var index = from
+  while index < @runs.size and @runs[index].end <= position { index += 1 }
+  index
+}
+
+inline fn Line.value(self, index: Size) -> read T {
+  if index < @runs.size { @runs[index].value } else { @rest }
+}
+
+// Where a run ends, or `limit` if that comes first.
+inline fn Line.end(self, index: Size, limit: Int) -> Int {
+  if index < @runs.size { min(@runs[index].end, limit) } else { limit }
+}
+
+// Gives `value` to the positions from the end of the last run up to `end`.
+fn Line.extend<T: Equal>(edit self, end: Int, take value: T) {
+  if edit @runs.last() is some(last) and last.value == value {
+    last.end = end
+  } else {
+    @runs.push(Run { end, value })
+  }
+}
+
+// Sweeps two lines together over `from..to`, with `over` moved along by `shift`.
+pub fn combine<A, B, C: Equal>(
+  under: Line<A>,
+  over: Line<B>,
+  shift: Int,
+  from: Int,
+  to: Int,
+  take rest: C,
+  join: fn(A, B) -> C,
+) -> Line<C> {
+  claim every position in from..to {
+    result.at(position) == join(under.at(position), over.at(position - shift))
+  }
+
+  var combined = Line<C> { runs: [], rest }, start = from, lower: Size = 0, upper: Size = 0
+  while start < to {
+    invariant from <= start
+    invariant lower <= under.index_at(start) and upper <= over.index_at(start - shift)
+    invariant every run in combined.runs { run.end <= start }
+    invariant if combined.runs.last() is some(last) { last.end == start } else { start == from }
+    invariant every position in from..start {
+      combined.at(position) == join(under.at(position), over.at(position - shift))
+    }
+
+    lower = under.seek(lower, start)
+    upper = over.seek(upper, start - shift)
+    end = under.end(lower, over.end(upper, to - shift) + shift)
+    combined.extend(end, join(under.value(lower), over.value(upper)))
+    start = end
+  }
+
+  combined
+}
+
+// Adds up `term` at each position in `from..to`, with `over` moved along by `shift`.
+pub fn sum_pairs<A, B>(
+  under: Line<A>,
+  over: Line<B>,
+  shift: Int,
+  from: Int,
+  to: Int,
+  term: fn(A, B) -> i128,
+) -> i128 {
+  claim result
+    == range_list(from, to).sum(position => term(under.at(position), over.at(position - shift)))
+
+  var sum: i128 = 0, start = from, lower: Size = 0, upper: Size = 0
+  while start < to {
+    invariant from <= start and (start <= to or start == from)
+    invariant lower <= under.index_at(start) and upper <= over.index_at(start - shift)
+    invariant sum == range_list(from, start)
+      .sum(position => term(under.at(position), over.at(position - shift)))
+
+    lower = under.seek(lower, start)
+    upper = over.seek(upper, start - shift)
+    end = under.end(lower, over.end(upper, to - shift) + shift)
+    value = term(under.value(lower), over.value(upper))
+    proof add_run(
+      from,
+      start,
+      end,
+      value,
+      position => term(under.at(position), over.at(position - shift)),
+    )
+    sum += value * (end - start)
+    start = end
+  }
+
+  sum
+}
+
+// A run of equal terms adds its value times its length to a sum.
+pub proof fn add_run(from: Int, start: Int, end: Int, value: Int, term: fn(Int) -> Int) {
+  require from <= start <= end, every position in start..end { term(position) == value }
+  claim range_list(from, end).sum(term) == range_list(from, start).sum(term) + value * (end - start)
+
+  range_list_join(from, start, end)
+  sum_bounds(range_list(start, end), term, value, value)
+}
