@@ -21,6 +21,22 @@ pub spec fn Line.at(self, position: Int) -> T {
   if index < @runs.size { @runs[index].value } else { @rest }
 }
 
+// Whether a line that was begun at `from` has been built as far as `end`.
+pub spec fn Line.ends_at(self, from: Int, end: Int) -> Bool {
+  from <= end
+    and (every run in @runs { run.end <= end })
+    and (if @runs.last() is some(last) { last.end == end } else { end == from })
+}
+
+pub fn constant<T>(take value: T) -> Line<T> { Line { runs: [], rest: value } }
+
+// Is true in `from..to`.
+pub fn span(from: Int, to: Int) -> Line<Bool> {
+  claim every position: Int { result.at(position) == (from <= position < to) }
+
+  Line { runs: [Run { end: from, value: false }, Run { end: to, value: true }], rest: false }
+}
+
 // Like `index_at`, for a caller that has already passed the runs before `from`.
 inline fn Line.seek(self, from: Size, position: Int) -> Size {
   proved require from <= @index_at(position)
@@ -41,7 +57,7 @@ inline fn Line.end(self, index: Size, limit: Int) -> Int {
 }
 
 // Gives `value` to the positions from the end of the last run up to `end`.
-fn Line.extend<T: Equal>(edit self, end: Int, take value: T) {
+pub fn Line.extend<T: Equal>(edit self, end: Int, take value: T) {
   if edit @runs.last() is some(last) and last.value == value {
     last.end = end
   } else {
@@ -63,12 +79,10 @@ pub fn combine<A, B, C: Equal>(
     result.at(position) == join(under.at(position), over.at(position - shift))
   }
 
-  var combined = Line<C> { runs: [], rest }, start = from, lower: Size = 0, upper: Size = 0
+  var combined = constant(rest), start = from, lower: Size = 0, upper: Size = 0
   while start < to {
-    invariant from <= start
+    invariant combined.ends_at(from, start)
     invariant lower <= under.index_at(start) and upper <= over.index_at(start - shift)
-    invariant every run in combined.runs { run.end <= start }
-    invariant if combined.runs.last() is some(last) { last.end == start } else { start == from }
     invariant every position in from..start {
       combined.at(position) == join(under.at(position), over.at(position - shift))
     }
@@ -118,6 +132,13 @@ pub fn sum_pairs<A, B>(
   }
 
   sum
+}
+
+// Adds up `term` at each position in `from..to`.
+pub fn Line.sum(self, from: Int, to: Int, term: fn(T) -> i128) -> i128 {
+  claim result == range_list(from, to).sum(position => term(@at(position)))
+
+  sum_pairs(self, constant(false), 0, from, to, (value, _) => term(value))
 }
 
 // A run of equal terms adds its value times its length to a sum.

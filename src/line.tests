@@ -1,3 +1,5 @@
+import ./samples { read_at }
+
 type Small = Int where -6 <= it <= 6
 type Digit = Int where 0 <= it <= 2
 
@@ -7,8 +9,6 @@ fn line_of(values: [Digit]) -> Line<Int> {
   for position, value in values { line.extend(position + 1, value) }
   line
 }
-
-fn Line.read(self, position: Int) -> read T { @value(@seek(0, position)) }
 
 test "equal neighbors become one run" {
   expect line_of([0, 1, 1, 2]).runs.map(run => (run.end, run.value)) == [(1, 0), (3, 1), (4, 2)]
@@ -25,7 +25,7 @@ test "two lines are swept as if a position at a time" (
   var sum = 0
   for position in from..to {
     expected = 3 * (under.get(position) else 0) + (over.get(position - shift) else 0)
-    expect combined.read(position) == expected
+    expect read_at(combined, position) == expected
     sum += expected
   }
 

@@ -1,0 +1,24 @@
+// Shorthand for the tests, and small generated worlds in which things often overlap.
+import ./line { Line }
+import ./sky { Camera, Rect }
+
+pub fn rect(x: Int, y: Int, width: Int, height: Int) -> Rect {
+  Rect { left: x, bottom: y, right: x + width, top: y + height }
+}
+
+pub fn read_at<T: Copy>(line: Line<T>, position: Int) -> T {
+  if line.runs.first_where(run => position < run.end) is some(run) { run.value } else { line.rest }
+}
+
+pub type Near = Int where -3 <= it <= 3
+pub type Side = Int where 1 <= it <= 6
+pub data SmallRect { x: Near, y: Near, width: Side, height: Side }
+
+pub fn SmallRect.rect(self) -> Rect { rect(@x, @y, @width, @height) }
+
+pub fn small_camera(sensors: [SmallRect], defects: [SmallRect]) -> Camera {
+  Camera {
+    sensors: sensors.map(small => small.rect()),
+    defects: defects.map(small => small.rect()),
+  }
+}

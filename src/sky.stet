@@ -1,0 +1,29 @@
+// The things that a plan is made of, and what they mean, a pixel at a time. The spec functions here
+// are never run. They are what the sweeps in the other modules are proved to work out.
+
+// These limits keep an area within an Int, and an area times a duration within an i128.
+pub const max_coordinate = 1_000_000_000
+pub const max_seconds = 10_000_000
+
+pub type Coordinate = Int where -max_coordinate <= it <= max_coordinate
+
+// Times are whole milliseconds, so that equal totals are exactly equal.
+pub type Millis = Int where 1 <= it <= max_seconds * 1000
+
+// Has the pixels in `left..right` and `bottom..top`.
+pub data Rect { left: Coordinate, bottom: Coordinate, right: Coordinate, top: Coordinate }
+  where left < right and bottom < top
+
+pub fn Rect.width(self) -> Int { @right - @left }
+pub fn Rect.height(self) -> Int { @top - @bottom }
+pub fn Rect.area(self) -> Int { @width() * @height() }
+
+pub spec fn Rect.has(self, x: Int, y: Int) -> Bool { @left <= x < @right and @bottom <= y < @top }
+
+// Sensors and defects are both in the camera's coordinates.
+pub data Camera { sensors: List<Rect>, defects: List<Rect> }
+
+pub spec fn Camera.is_live(self, x: Int, y: Int) -> Bool {
+  (any sensor in @sensors { sensor.has(x, y) })
+    and not (any defect in @defects { defect.has(x, y) })
+}
