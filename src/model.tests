@@ -1,5 +1,5 @@
 // A slow, obvious version of the spec, which visits each pixel and calls none of the real code.
-import ./sky { Camera, Rect }
+import ./sky { Camera, Exposure, Rect, Survey }
 
 pub fn has(rect: Rect, x: Int, y: Int) -> Bool {
   rect.left <= x < rect.right and rect.bottom <= y < rect.top
@@ -8,4 +8,23 @@ pub fn has(rect: Rect, x: Int, y: Int) -> Bool {
 pub fn is_live(camera: Camera, x: Int, y: Int) -> Bool {
   camera.sensors.any(sensor => has(sensor, x, y))
     and not camera.defects.any(dead => has(dead, x, y))
+}
+
+pub data Pixel { x: Int, y: Int, total: Int }
+
+// Each pixel of the target, with its total exposure.
+pub fn pixels(survey: Survey, exposures: [Exposure]) -> List<Pixel> {
+  var found = List<Pixel>()
+  for x in survey.target.left..survey.target.right {
+    for y in survey.target.bottom..survey.target.top {
+      var total = 0
+      for exposure in exposures {
+        if is_live(survey.camera, x - exposure.dx, y - exposure.dy) { total += exposure.duration }
+      }
+
+      found.push(Pixel { x, y, total })
+    }
+  }
+
+  found
 }

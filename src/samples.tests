@@ -1,6 +1,6 @@
 // Shorthand for the tests, and small generated worlds in which things often overlap.
 import ./line { Line }
-import ./sky { Camera, Rect }
+import ./sky { Camera, Exposure, Rect, Survey }
 
 pub fn rect(x: Int, y: Int, width: Int, height: Int) -> Rect {
   Rect { left: x, bottom: y, right: x + width, top: y + height }
@@ -21,4 +21,24 @@ pub fn small_camera(sensors: [SmallRect], defects: [SmallRect]) -> Camera {
     sensors: sensors.map(small => small.rect()),
     defects: defects.map(small => small.rect()),
   }
+}
+
+pub type Brief = Int where 1 <= it <= 3
+pub data SmallExposure { dx: Near, dy: Near, duration: Brief }
+
+pub fn small_exposures(exposures: [SmallExposure]) -> List<Exposure> {
+  exposures.map(small => Exposure { dx: small.dx, dy: small.dy, duration: small.duration })
+}
+
+// The counts are fixed, since long lists would mostly give a camera that's all sensor or all dead.
+pub data SmallSurvey {
+  sensors: [SmallRect; 3],
+  defects: [SmallRect?; 2],
+  target: SmallRect,
+  depth: Side,
+}
+
+pub fn SmallSurvey.survey(self) -> Survey {
+  camera = small_camera(@sensors, @defects.filter_map(defect => defect))
+  Survey { camera, target: @target.rect(), depth: @depth }
 }

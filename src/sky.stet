@@ -27,3 +27,18 @@ pub spec fn Camera.is_live(self, x: Int, y: Int) -> Bool {
   (any sensor in @sensors { sensor.has(x, y) })
     and not (any defect in @defects { defect.has(x, y) })
 }
+
+// With this shift, the camera's pixel (x, y) looks at the sky's pixel (x + dx, y + dy).
+pub data Exposure { dx: Coordinate, dy: Coordinate, duration: Millis }
+
+// The aim is to give each pixel of the target a total exposure of at least `depth`.
+pub data Survey { camera: Camera, target: Rect, depth: Millis }
+
+// The total exposure of one pixel of the sky.
+pub spec fn Survey.total_at(self, exposures: [Exposure], x: Int, y: Int) -> Int {
+  exposures.sum(exposure => if @camera.is_live(x - exposure.dx, y - exposure.dy) {
+    exposure.duration
+  } else {
+    0
+  })
+}
