@@ -38,7 +38,7 @@ pub fn span(from: Int, to: Int) -> Line<Bool> {
 }
 
 // Like `index_at`, for a caller that has already passed the runs before `from`.
-inline fn Line.seek(self, from: Size, position: Int) -> Size {
+pub inline fn Line.seek(self, from: Size, position: Int) -> Size {
   proved require from <= @index_at(position)
   claim result == @index_at(position)
 
@@ -47,12 +47,12 @@ inline fn Line.seek(self, from: Size, position: Int) -> Size {
   index
 }
 
-inline fn Line.value(self, index: Size) -> read T {
+pub inline fn Line.value(self, index: Size) -> read T {
   if index < @runs.size { @runs[index].value } else { @rest }
 }
 
 // Where a run ends, or `limit` if that comes first.
-inline fn Line.end(self, index: Size, limit: Int) -> Int {
+pub inline fn Line.end(self, index: Size, limit: Int) -> Int {
   if index < @runs.size { min(@runs[index].end, limit) } else { limit }
 }
 

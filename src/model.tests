@@ -28,3 +28,9 @@ pub fn pixels(survey: Survey, exposures: [Exposure]) -> List<Pixel> {
 
   found
 }
+
+// Each total and its area, from the lowest total up.
+pub fn levels(survey: Survey, exposures: [Exposure]) -> List<(Int, Int)> {
+  totals = pixels(survey, exposures).map(pixel => pixel.total)
+  Set.of(totals).keys().sorted().map(total => (total, totals.count(other => other == total)))
+}

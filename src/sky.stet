@@ -42,3 +42,12 @@ pub spec fn Survey.total_at(self, exposures: [Exposure], x: Int, y: Int) -> Int 
     0
   })
 }
+
+// How many of the target's pixels have exactly this total.
+pub spec fn Survey.area_with(self, exposures: [Exposure], total: Int) -> Int {
+  range_list(@target.left, @target.right)
+    .sum(
+      x => range_list(@target.bottom, @target.top)
+        .sum(y => if @total_at(exposures, x, y) == total { 1 } else { 0 })
+    )
+}
