@@ -10,6 +10,9 @@ pub type Coordinate = Int where -max_coordinate <= it <= max_coordinate
 // Times are whole milliseconds, so that equal totals are exactly equal.
 pub type Millis = Int where 1 <= it <= max_seconds * 1000
 
+// How people write a time. Its `units` are milliseconds.
+pub type Seconds = Decimal(3)
+
 // Has the pixels in `left..right` and `bottom..top`.
 pub data Rect { left: Coordinate, bottom: Coordinate, right: Coordinate, top: Coordinate }
   where left < right and bottom < top
@@ -17,6 +20,10 @@ pub data Rect { left: Coordinate, bottom: Coordinate, right: Coordinate, top: Co
 pub fn Rect.width(self) -> Int { @right - @left }
 pub fn Rect.height(self) -> Int { @top - @bottom }
 pub fn Rect.area(self) -> Int { @width() * @height() }
+
+pub fn Rect.overlaps(self, other: Rect) -> Bool {
+  @left < other.right and other.left < @right and @bottom < other.top and other.bottom < @top
+}
 
 pub spec fn Rect.has(self, x: Int, y: Int) -> Bool { @left <= x < @right and @bottom <= y < @top }
 

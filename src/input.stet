@@ -1,0 +1,151 @@
+// Reads the text that describes a camera, a target and the exposures. README.md has the format.
+import ./sky {
+  Camera, Coordinate, Exposure, Millis, Rect, Seconds, Survey, max_coordinate, max_seconds,
+}
+
+pub data Input { survey: Survey, taken: List<Exposure>, candidates: List<Exposure> }
+
+// What's wrong with the input, in words for the person who wrote it.
+pub data Mistake { message: Text }
+
+table Keyword | operands: Str {
+  sensor      | "NAME X Y WIDTH HEIGHT"
+  dead        | "SENSOR X Y WIDTH HEIGHT"
+  column      | "SENSOR X"
+  target      | "X Y WIDTH HEIGHT"
+  depth       | "SECONDS"
+  taken       | "DX DY SECONDS"
+  candidate   | "DX DY SECONDS"
+}
+
+// What the lines so far have said.
+pub type Draft {
+  sensors: Map<Text, Rect> = Map(),
+  defects: List<Rect> = [],
+  target: Rect? = none,
+  depth: Millis? = none,
+  taken: List<Exposure> = [],
+  candidates: List<Exposure> = [],
+}
+
+pub fn Draft.new() -> Draft { Draft {} }
+
+pub fn Draft.add_line(edit self, line: [u8]) {
+  (content, _) = line.cut('#')
+  text = content.utf8() else fail Mistake { message: "the line isn't UTF-8" }
+  words = text.words().list()
+  first = words.first() else return
+  keyword = Keyword.from_name(first) else {
+    known = Keyword.all.map(each => each.name).join(", ")
+    fail Mistake { message: "`{first}` isn't one of {known}" }
+  }
+
+  match (keyword, words[1..]) {
+    (:sensor, [name, x, y, width, height]) => @add_sensor(name, read_rect(x, y, width, height))
+    (:dead, [name, x, y, width, height]) => @add_defect(name, read_rect(x, y, width, height))
+    (:column, [name, x]) => @add_column(name, read_coordinate(x))
+    (:target, [x, y, width, height]) => {
+      if @target is not none { fail Mistake { message: "there's already a target" } }
+      @target = read_rect(x, y, width, height)
+    }
+    (:depth, [seconds]) => {
+      if @depth is not none { fail Mistake { message: "there's already a depth" } }
+      @depth = read_time(seconds)
+    }
+    (:taken, [dx, dy, seconds]) => @taken.push(read_exposure(dx, dy, seconds))
+    (:candidate, [dx, dy, seconds]) => @candidates.push(read_exposure(dx, dy, seconds))
+    else => fail Mistake { message: "expected `{keyword.name} {keyword.operands}`" }
+  }
+}
+
+pub fn Draft.finish(take self) -> Input {
+  if @sensors.is_empty() { fail missing(:sensor) }
+  target = @target else fail missing(:target)
+  depth = @depth else fail missing(:depth)
+  camera = Camera { sensors: @sensors.values(), defects: @defects }
+  Input { survey: Survey { camera, target, depth }, taken: @taken, candidates: @candidates }
+}
+
+fn missing(keyword: Keyword) -> Mistake {
+  Mistake { message: "the input needs a line `{keyword.name} {keyword.operands}`" }
+}
+
+fn Draft.add_sensor(edit self, name: Str, sensor: Rect) {
+  if @sensors.has(name) { fail Mistake { message: "there's already a sensor {name}" } }
+  for other_name, other in @sensors {
+    if sensor.overlaps(other) {
+      fail Mistake { message: "sensor {name} overlaps sensor {other_name}" }
+    }
+  }
+
+  @sensors[name] = sensor
+}
+
+fn Draft.sensor(self, name: Str) -> Rect {
+  @sensors.get(name) else fail Mistake { message: "no earlier line has a sensor {name}" }
+}
+
+// `defect` is measured from the sensor's own corner.
+fn Draft.add_defect(edit self, name: Str, defect: Rect) {
+  sensor = @sensor(name)
+  if defect.left < 0
+      or defect.bottom < 0
+      or defect.right > sensor.width()
+      or defect.top > sensor.height() {
+    fail outside(name, sensor)
+  }
+
+  @defects.push(Rect {
+    left: sensor.left + defect.left,
+    bottom: sensor.bottom + defect.bottom,
+    right: sensor.left + defect.right,
+    top: sensor.bottom + defect.top,
+  })
+}
+
+fn Draft.add_column(edit self, name: Str, x: Int) {
+  sensor = @sensor(name)
+  if not (0 <= x < sensor.width()) { fail outside(name, sensor) }
+  @defects.push(Rect { ..sensor, left: sensor.left + x, right: sensor.left + x + 1 })
+}
+
+fn outside(name: Str, sensor: Rect) -> Mistake {
+  pixels = "0 0 to {sensor.width() - 1} {sensor.height() - 1}"
+  Mistake { message: "the defect isn't within sensor {name}, whose pixels are {pixels}" }
+}
+
+fn read_exposure(dx: Str, dy: Str, seconds: Str) -> Exposure {
+  Exposure { dx: read_coordinate(dx), dy: read_coordinate(dy), duration: read_time(seconds) }
+}
+
+fn read_rect(x: Str, y: Str, width: Str, height: Str) -> Rect {
+  left = read_coordinate(x)
+  bottom = read_coordinate(y)
+  Rect { left, bottom, right: read_far_side(left, width), top: read_far_side(bottom, height) }
+}
+
+fn read_far_side(near: Coordinate, size: Str) -> Coordinate {
+  if size.to_int() is some(pixels) and pixels >= 1 {
+    if pixels <= max_coordinate - near { return near + pixels }
+    fail Mistake { message: "the rectangle reaches beyond {max_coordinate.with_commas()}" }
+  }
+
+  fail Mistake { message: "`{size}` isn't a size, which is a whole number of pixels from 1 up" }
+}
+
+fn read_coordinate(word: Str) -> Coordinate {
+  if word.to_int() is some(number) and Coordinate.of(number) is some(coordinate) {
+    return coordinate
+  }
+
+  limit = max_coordinate.with_commas()
+  fail Mistake { message: "`{word}` isn't a whole number of pixels from -{limit} to {limit}" }
+}
+
+fn read_time(word: Str) -> Millis {
+  if Seconds.read(word) is some(seconds) and Millis.of(seconds.units) is some(time) { return time }
+  limit = max_seconds.with_commas()
+  fail Mistake {
+    message: "`{word}` isn't a time from 0.001 to {limit} seconds, with at most 3 decimals",
+  }
+}
