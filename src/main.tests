@@ -1,0 +1,64 @@
+// These tests run the real main on a simulated machine.
+import server/scenarios { CommandResult, run_command }
+
+// A gap at x = 4, and a dead column at x = 7.
+const camera = """
+  sensor A 0 0 4 2
+  sensor B 5 0 4 2
+  column B 2
+  """
+
+const night = """
+  target 0 0 9 2
+  depth 60
+  taken 0 0 60
+  taken 1 0 20.5
+  """
+
+fn with_tool(scene: fn()) {
+  scenarios.run(main, autostart: false, files: [("camera", camera), ("night", night)], scene)
+}
+
+const coverage_so_far = """
+  Camera: 2 sensors, 14 live pixels
+  Target: 9 x 2 pixels, to a depth of 60 s
+
+  Coverage so far (2 exposures)
+    seconds  pixels    share
+       20.5       4   22.22%  thin
+         60       6   33.33%
+       80.5       8   44.44%
+        all      18  100.00%
+
+  """
+
+test "the input may come from files, from standard input or from both" with scenarios {
+  with_tool(() => {
+    expected = CommandResult { stdout: coverage_so_far }
+    expect run_command("camera night") == expected
+    expect run_command("camera -", input: night) == expected
+    expect run_command("", input: "\u{feff}{camera}\n{night}".replace("\n", "\r\n")) == expected
+  })
+}
+
+test "a mistake is refused with its file and line" with scenarios {
+  with_tool(() => {
+    expect run_command("camera night night")
+      == CommandResult { exit_code: 1, stderr: "mosaic: night:1: there's already a target\n" }
+    expect run_command("camera -", input: "\n# x\ncolumn C 1")
+      == CommandResult { exit_code: 1, stderr: "mosaic: -:3: no earlier line has a sensor C\n" }
+    expect run_command("camera") == CommandResult {
+      exit_code: 1,
+      stderr: "mosaic: the input needs a line `target X Y WIDTH HEIGHT`\n",
+    }
+  })
+}
+
+test "a missing file or an unknown option exits with 2" with scenarios {
+  with_tool(() => {
+    expect run_command("x")
+      == CommandResult { exit_code: 2, stderr: "mosaic: \"x\": no such file or folder\n" }
+    expect run_command("--wrong").exit_code == 2
+    expect run_command("--help").stdout.contains("candidate DX DY SECONDS")
+  })
+}

@@ -1,0 +1,45 @@
+// Puts the results into words and tables.
+import unicode
+import ./coverage { Coverage }
+import ./levels
+import ./sky { Seconds }
+
+pub fn heading(coverage: Coverage) -> Text {
+  survey = coverage.survey
+  sensors = survey.camera.sensors.size.with_noun("sensor")
+  live = coverage.mask.live_area().with_noun("live pixel")
+  size = "{survey.target.width()} x {survey.target.height()}"
+  "Camera: {sensors}, {live}\nTarget: {size} pixels, to a depth of {seconds(survey.depth)} s\n"
+}
+
+// The area at each total exposure.
+pub fn areas(title: Str, coverage: Coverage) -> Text {
+  whole = coverage.survey.target.area()
+  found = levels.levels(coverage)
+  var rows: List<List<Text>> = [["seconds", "pixels", "share"]]
+  for level in found {
+    var row: List<Text> = [seconds(level.total), level.area.with_commas(), share(level.area, whole)]
+    if level.total < coverage.survey.depth { row.push("thin") }
+    rows.push(row)
+  }
+
+  sum = found.sum(level => level.area)
+  rows.push(["all", sum.with_commas(), share(sum, whole)])
+  "{title} ({coverage.exposures.size.with_noun("exposure")})\n{table(rows)}"
+}
+
+fn table(rows: [List<Text>]) -> Text {
+  aligned = unicode.format_table(rows, List.filled(rows[0].size, unicode.Align.right))
+  aligned.lines().map(row => "  {row}\n").join("")
+}
+
+fn seconds(millis: Int) -> Text { Seconds.units(millis).text().without_trailing_zeros() }
+
+// Rounding never makes a few pixels look like none, or nearly all of them look like all.
+fn share(part: Int, whole: Int) -> Text {
+  hundredths =
+    Int((i128(part) * 10_000).div_round(whole, :half_up) else panic("a target has pixels"))
+  if hundredths == 0 and part > 0 { return "<0.01%" }
+  if hundredths == 10_000 and part < whole { return ">99.99%" }
+  "{hundredths / 100}.{(hundredths % 100).zero_pad(2)}%"
+}
