@@ -29,6 +29,7 @@ const coverage_so_far = """
          60       6   33.33%
        80.5       8   44.44%
         all      18  100.00%
+    Shortfall: 158 pixel-seconds
 
   """
 

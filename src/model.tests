@@ -34,3 +34,11 @@ pub fn levels(survey: Survey, exposures: [Exposure]) -> List<(Int, Int)> {
   totals = pixels(survey, exposures).map(pixel => pixel.total)
   Set.of(totals).keys().sorted().map(total => (total, totals.count(other => other == total)))
 }
+
+pub fn shortfall(survey: Survey, exposures: [Exposure]) -> Int {
+  pixels(survey, exposures).sum(pixel => max(survey.depth - pixel.total, 0))
+}
+
+pub fn gain(survey: Survey, exposures: [Exposure], next: Exposure) -> Int {
+  shortfall(survey, exposures) - shortfall(survey, exposures + [next])
+}

@@ -2,6 +2,7 @@
 import unicode
 import ./coverage { Coverage }
 import ./levels
+import ./shortfall
 import ./sky { Seconds }
 
 pub fn heading(coverage: Coverage) -> Text {
@@ -12,7 +13,7 @@ pub fn heading(coverage: Coverage) -> Text {
   "Camera: {sensors}, {live}\nTarget: {size} pixels, to a depth of {seconds(survey.depth)} s\n"
 }
 
-// The area at each total exposure.
+// The area at each total exposure, and the shortfall.
 pub fn areas(title: Str, coverage: Coverage) -> Text {
   whole = coverage.survey.target.area()
   found = levels.levels(coverage)
@@ -25,7 +26,9 @@ pub fn areas(title: Str, coverage: Coverage) -> Text {
 
   sum = found.sum(level => level.area)
   rows.push(["all", sum.with_commas(), share(sum, whole)])
-  "{title} ({coverage.exposures.size.with_noun("exposure")})\n{table(rows)}"
+  count = coverage.exposures.size.with_noun("exposure")
+  lacking = pixel_seconds(shortfall.remaining(coverage))
+  "{title} ({count})\n{table(rows)}  Shortfall: {lacking} pixel-seconds\n"
 }
 
 fn table(rows: [List<Text>]) -> Text {
@@ -34,6 +37,11 @@ fn table(rows: [List<Text>]) -> Text {
 }
 
 fn seconds(millis: Int) -> Text { Seconds.units(millis).text().without_trailing_zeros() }
+
+fn pixel_seconds(pixel_millis: i128) -> Text {
+  whole = (pixel_millis / 1000).text().with_commas()
+  "{whole}.{Int(pixel_millis % 1000).zero_pad(3)}".without_trailing_zeros()
+}
 
 // Rounding never makes a few pixels look like none, or nearly all of them look like all.
 fn share(part: Int, whole: Int) -> Text {

@@ -9,3 +9,8 @@ test "shares are rounded, but never to nothing or to everything" {
   expect share(1, 4_000_000_000_000_000_000) == "<0.01%"
   expect share(999_999, 1_000_000) == ">99.99%"
 }
+
+test "a shortfall is printed exactly" {
+  expect [pixel_seconds(0), pixel_seconds(50), pixel_seconds(1_000_000)] == ["0", "0.05", "1,000"]
+  expect pixel_seconds(40_000_000_000_000_000_000_000_001) == "40,000,000,000,000,000,000,000.001"
+}

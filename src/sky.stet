@@ -58,3 +58,17 @@ pub spec fn Survey.area_with(self, exposures: [Exposure], total: Int) -> Int {
         .sum(y => if @total_at(exposures, x, y) == total { 1 } else { 0 })
     )
 }
+
+// The time that the target's pixels still lack, added up, in pixel-milliseconds.
+pub spec fn Survey.shortfall(self, exposures: [Exposure]) -> Int {
+  range_list(@target.left, @target.right).sum(x => @column_shortfall(exposures, x))
+}
+
+pub spec fn Survey.column_shortfall(self, exposures: [Exposure], x: Int) -> Int {
+  range_list(@target.bottom, @target.top).sum(y => max(@depth - @total_at(exposures, x, y), 0))
+}
+
+// How much of the shortfall one more exposure would remove.
+pub spec fn Survey.gain(self, exposures: [Exposure], next: Exposure) -> Int {
+  @shortfall(exposures) - @shortfall(exposures + [next])
+}

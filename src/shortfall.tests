@@ -1,0 +1,36 @@
+import ./model
+import ./samples { SmallExposure, SmallSurvey, rect, small_exposures }
+import ./sky { Camera, max_coordinate, max_seconds }
+
+test "time beyond the depth, or outside the target, removes nothing" {
+  camera = Camera { sensors: [rect(0, 0, 2, 1)], defects: [] }
+  survey = Survey { camera, target: rect(0, 0, 3, 1), depth: 10 }
+  coverage = Coverage(survey, [Exposure { dx: 0, dy: 0, duration: 7 }])
+  expect remaining(coverage) == 3 + 3 + 10
+  expect gain(coverage, Exposure { dx: 1, dy: 0, duration: 100 }) == 3 + 10
+  expect gain(coverage, Exposure { dx: 2, dy: 0, duration: 4 }) == 4
+  expect gain(coverage, Exposure { dx: 3, dy: 0, duration: 4 }) == 0
+}
+
+test "the largest shortfall is exact" {
+  whole = rect(-max_coordinate, -max_coordinate, 2 * max_coordinate, 2 * max_coordinate)
+  longest = max_seconds * 1000
+  survey = Survey {
+    camera: Camera { sensors: [whole], defects: [] },
+    target: whole,
+    depth: longest,
+  }
+
+  coverage = Coverage(survey, [])
+  expect remaining(coverage) == 40_000_000_000_000_000_000_000_000_000
+  expect gain(coverage, Exposure { dx: 0, dy: 0, duration: longest }) == remaining(coverage)
+}
+
+test "shortfall and gain are the model's" (small: SmallSurvey, shots: List<SmallExposure>) {
+  exposures = small_exposures(shots)
+  for count, next in exposures {
+    coverage = Coverage(small.survey(), exposures[..count])
+    expect remaining(coverage) == model.shortfall(small.survey(), exposures[..count])
+    expect gain(coverage, next) == model.gain(small.survey(), exposures[..count], next)
+  }
+}
