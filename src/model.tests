@@ -42,3 +42,29 @@ pub fn shortfall(survey: Survey, exposures: [Exposure]) -> Int {
 pub fn gain(survey: Survey, exposures: [Exposure], next: Exposure) -> Int {
   shortfall(survey, exposures) - shortfall(survey, exposures + [next])
 }
+
+// The index of each chosen candidate, with the shortfall that it removes.
+pub fn plan(
+  survey: Survey,
+  taken: [Exposure],
+  candidates: [Exposure],
+  limit: Int?,
+) -> List<(Int, Int)> {
+  var exposures = copy taken, chosen = List<(Int, Int)>()
+  while limit != chosen.size {
+    var best = 0, most = 0
+    for index, candidate in candidates {
+      removed = gain(survey, exposures, candidate)
+      if removed > most {
+        best = index
+        most = removed
+      }
+    }
+
+    if most == 0 { break }
+    exposures.push(candidates[best])
+    chosen.push((best, most))
+  }
+
+  chosen
+}

@@ -1,0 +1,87 @@
+// Chooses further shifts, one at a time.
+import parallel
+import ./coverage { Coverage }
+import ./shortfall
+import ./sky { Exposure, Survey }
+
+// `candidate` is the exposure's index among the candidates, and `gain` is the shortfall it removes.
+pub data Step { candidate: Size, exposure: Exposure, gain: i128 }
+
+// The step is a candidate that helps, no candidate helps more, and no earlier one helps as much.
+pub spec fn is_best(
+  survey: Survey,
+  before: [Exposure],
+  candidates: [Exposure],
+  step: Step,
+) -> Bool {
+  step.candidate < candidates.size
+    and step.exposure == candidates[step.candidate]
+    and step.gain == survey.gain(before, step.exposure)
+    and step.gain > 0
+    and (every i in 0..candidates.size { survey.gain(before, candidates[i]) <= step.gain })
+    and (every i in 0..step.candidate { survey.gain(before, candidates[i]) < step.gain })
+}
+
+pub spec fn none_helps(survey: Survey, before: [Exposure], candidates: [Exposure]) -> Bool {
+  every i in 0..candidates.size { survey.gain(before, candidates[i]) <= 0 }
+}
+
+// Adds candidates to the coverage until none helps, or it has added `limit` of them.
+pub fn plan(edit coverage: Coverage, candidates: [Exposure], limit: Size?) -> List<Step> {
+  claim coverage.survey == old coverage.survey
+  claim coverage.exposures == old coverage.exposures + result.map(step => step.exposure)
+
+  // Each step is the best, given what was taken and the steps before it.
+  claim every k in 0..result.size {
+    is_best(
+      coverage.survey,
+      coverage.exposures[..(old coverage.exposures).size + k],
+      candidates,
+      result[k],
+    )
+  }
+
+  // The plan keeps to the limit, and only stops short of it when nothing more can be gained.
+  claim if limit is some(most) { result.size <= most }
+  claim limit == result.size or none_helps(coverage.survey, coverage.exposures, candidates)
+
+  // What the steps are said to remove is all that's removed.
+  claim coverage.survey.shortfall(coverage.exposures)
+    == coverage.survey.shortfall(old coverage.exposures) - result.sum(step => step.gain)
+
+  var steps = List<Step>()
+  while limit != steps.size {
+    invariant coverage.survey == old coverage.survey
+    invariant coverage.exposures == old coverage.exposures + steps.map(step => step.exposure)
+    invariant every k in 0..steps.size {
+      is_best(
+        coverage.survey,
+        coverage.exposures[..(old coverage.exposures).size + k],
+        candidates,
+        steps[k],
+      )
+    }
+
+    invariant if limit is some(most) { steps.size <= most }
+    invariant coverage.survey.shortfall(coverage.exposures)
+      == coverage.survey.shortfall(old coverage.exposures) - steps.sum(step => step.gain)
+
+    step = best_step(coverage, candidates) else break
+    coverage.add(step.exposure)
+    steps.push(step)
+  }
+
+  steps
+}
+
+fn best_step(coverage: Coverage, candidates: [Exposure]) -> Step? {
+  claim match result {
+    some(step) => is_best(coverage.survey, coverage.exposures, candidates, step)
+    none => none_helps(coverage.survey, coverage.exposures, candidates)
+  }
+
+  gains = parallel.map(candidates, candidate => shortfall.gain(coverage, candidate))
+  best = try gains.find_max_by(gain => gain)
+  if gains[best] <= 0 { return none }
+  Step { candidate: best, exposure: candidates[best], gain: gains[best] }
+}

@@ -1,0 +1,54 @@
+import ./model
+import ./samples { Brief, SmallExposure, SmallSurvey, rect, small_exposures }
+import ./sky { Camera }
+
+fn choices(
+  survey: Survey,
+  taken: [Exposure],
+  candidates: [Exposure],
+  limit: Size? = none,
+) -> List<(Int, Int)> {
+  var coverage = Coverage(survey, taken)
+  plan(edit coverage, candidates, limit).map(step => (Int(step.candidate), Int(step.gain)))
+}
+
+// One sensor, 2 pixels wide, and a target that's 4 wide.
+fn row(depth: Int) -> Survey {
+  Survey {
+    camera: Camera { sensors: [rect(0, 0, 2, 1)], defects: [] },
+    target: rect(0, 0, 4, 1),
+    depth,
+  }
+}
+
+fn shot(dx: Int, duration: Int) -> Exposure { Exposure { dx, dy: 0, duration } }
+
+test "a tie goes to the first candidate, and each choice changes the next" {
+  expect choices(row(5), [], [shot(0, 5), shot(1, 5), shot(2, 5)]) == [(0, 10), (2, 10)]
+}
+
+test "a longer exposure only wins by the time that's needed" {
+  expect choices(row(5), [shot(0, 5)], [shot(1, 900), shot(2, 3)], 1) == [(1, 6)]
+}
+
+test "a candidate is repeated for as long as it helps" {
+  expect choices(row(5), [], [shot(0, 2)]) == [(0, 4), (0, 4), (0, 2)]
+}
+
+test "nothing is planned if nothing helps, or the limit is 0" {
+  expect choices(row(5), [], []).is_empty()
+  expect choices(row(5), [], [shot(4, 5), shot(-2, 5)]).is_empty()
+  expect choices(row(5), [shot(0, 5), shot(2, 5)], [shot(1, 5)]).is_empty()
+  expect choices(row(5), [], [shot(0, 5)], 0).is_empty()
+}
+
+test "the plan is the model's" (
+  small: SmallSurvey,
+  taken: [SmallExposure; 2],
+  offered: List<SmallExposure>,
+  limit: Brief?,
+) {
+  survey = small.survey()
+  expect choices(survey, small_exposures(taken), small_exposures(offered), limit)
+    == model.plan(survey, small_exposures(taken), small_exposures(offered), limit)
+}
