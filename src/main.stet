@@ -4,7 +4,9 @@ import io
 import system
 import ./coverage { Coverage }
 import ./input { Draft, Input, Mistake }
+import ./planner
 import ./report
+import ./shortfall
 
 // Adds up a mosaic camera's exposures over a target, and plans shifts that fill the thin parts.
 // It reads the files in order, or else standard input. Their lines are:
@@ -15,9 +17,12 @@ import ./report
 //   depth SECONDS
 //   taken DX DY SECONDS
 //   candidate DX DY SECONDS
-data Options { files: List<cli.FileOrDash> }
+data Options {
+  files: List<cli.FileOrDash>,
+  max_shifts: Size?,  // add at most N shifts
+}
 
-Options is cli.Cli { files as "FILE" }
+Options is cli.Cli { files as "FILE", max_shifts as "-n --max-shifts N" }
 
 fn read_lines(edit draft: Draft, name: Str, take reader: io.Reader) {
   var line_number = 0
@@ -39,9 +44,17 @@ fn read_input(files: [cli.FileOrDash]) -> Input {
   draft.finish()
 }
 
-fn run(given: Input) -> Text {
-  so_far = Coverage(given.survey, given.taken)
-  [report.heading(so_far), report.areas("Coverage so far", so_far)].join("\n")
+fn run(given: Input, options: Options) -> Text {
+  var coverage = Coverage(given.survey, given.taken)
+  var sections: List<Text> = [report.heading(coverage), report.areas("Coverage so far", coverage)]
+
+  steps = planner.plan(edit coverage, given.candidates, options.max_shifts)
+  sections.push(report.plan(steps, shortfall.remaining(coverage), options.max_shifts))
+  if not steps.is_empty() {
+    sections.push(report.areas("Coverage after the plan", coverage))
+  }
+
+  sections.join("\n")
 }
 
 fn main() -> u8 {
@@ -53,7 +66,9 @@ fn main() -> u8 {
     }
   }
 
-  io.write_stdout(run(given)) catch e { return io.report(3, "mosaic: output was lost: {e}") }
+  io.write_stdout(run(given, options)) catch e {
+    return io.report(3, "mosaic: output was lost: {e}")
+  }
 
   0
 }

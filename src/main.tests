@@ -33,12 +33,53 @@ const coverage_so_far = """
 
   """
 
+const empty_plan = """
+  Plan (0 further shifts, 0 s)
+    No candidate removes any more of the shortfall.
+
+  """
+
+const candidates = "candidate 0 0 60\ncandidate -1 1 30\ncandidate 2 0 30\n"
+
 test "the input may come from files, from standard input or from both" with scenarios {
   with_tool(() => {
-    expected = CommandResult { stdout: coverage_so_far }
+    expected = CommandResult { stdout: "{coverage_so_far}\n{empty_plan}" }
     expect run_command("camera night") == expected
     expect run_command("camera -", input: night) == expected
     expect run_command("", input: "\u{feff}{camera}\n{night}".replace("\n", "\r\n")) == expected
+  })
+}
+
+test "a plan is printed with the coverage that it gives" with scenarios {
+  rest = """
+    Plan (2 further shifts, 60 s)
+      step  dx  dy  seconds  removes  leaves
+         1   2   0       30      120      38
+         2   2   0       30       38       0
+      The whole target reaches the depth.
+
+    Coverage after the plan (4 exposures)
+      seconds  pixels    share
+           60       2   11.11%
+         80.5       8   44.44%
+          120       4   22.22%
+        140.5       4   22.22%
+          all      18  100.00%
+      Shortfall: 0 pixel-seconds
+
+    """
+
+  with_tool(() => {
+    expect run_command("camera night -", input: candidates)
+      == CommandResult { stdout: "{coverage_so_far}\n{rest}" }
+  })
+}
+
+test "a plan says when it was cut short" with scenarios {
+  with_tool(() => {
+    printed = run_command("camera night - -n 1", input: candidates).stdout
+    expect printed.contains("120      38\n  The plan stops at the limit of 1 shift.\n")
+    expect run_command("camera night --max-shifts=-1").exit_code == 2
   })
 }
 

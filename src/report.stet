@@ -2,6 +2,7 @@
 import unicode
 import ./coverage { Coverage }
 import ./levels
+import ./planner { Step }
 import ./shortfall
 import ./sky { Seconds }
 
@@ -29,6 +30,36 @@ pub fn areas(title: Str, coverage: Coverage) -> Text {
   count = coverage.exposures.size.with_noun("exposure")
   lacking = pixel_seconds(shortfall.remaining(coverage))
   "{title} ({count})\n{table(rows)}  Shortfall: {lacking} pixel-seconds\n"
+}
+
+// `left_over` is the shortfall after the last step.
+pub fn plan(steps: [Step], left_over: i128, limit: Size?) -> Text {
+  var rows: List<List<Text>> = [["step", "dx", "dy", "seconds", "removes", "leaves"]]
+  var lacking = left_over + steps.sum(step => step.gain)
+  for index, step in steps {
+    lacking -= step.gain
+    shift = step.exposure
+    rows.push([
+      "{index + 1}",
+      "{shift.dx}",
+      "{shift.dy}",
+      seconds(shift.duration),
+      pixel_seconds(step.gain),
+      pixel_seconds(lacking),
+    ])
+  }
+
+  ending = if left_over == 0 {
+    "The whole target reaches the depth."
+  } else if limit == steps.size {
+    "The plan stops at the limit of {steps.size.with_noun("shift")}."
+  } else {
+    "No candidate removes any more of the shortfall."
+  }
+
+  time = seconds(steps.sum(step => Int(step.exposure.duration)))
+  listing = if steps.is_empty() { "" } else { table(rows) }
+  "Plan ({steps.size.with_noun("further shift")}, {time} s)\n{listing}  {ending}\n"
 }
 
 fn table(rows: [List<Text>]) -> Text {
