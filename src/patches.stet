@@ -1,0 +1,127 @@
+// Lists the thin parts of the target, as rectangles that each have one total.
+import ./coverage { Coverage }
+import ./line { Line }
+import ./sky { Millis, Rect }
+
+pub data Patch { rect: Rect, total: Int }
+
+pub fn Patch.shortfall(self, depth: Millis) -> i128 { (i128(depth) - @total) * @rect.area() }
+
+// Any pixel, with any total that it might be said to have.
+pub spec data Pixel { x: Int, y: Int, total: Int }
+
+pub spec fn Patch.lists(self, pixel: Pixel) -> Bool {
+  @rect.has(pixel.x, pixel.y) and @total == pixel.total
+}
+
+pub spec fn one_if(condition: Bool) -> Int {
+  if condition { 1 } else { 0 }
+}
+
+pub spec fn listings(patches: [Patch], pixel: Pixel) -> Int {
+  patches.sum(patch => one_if(patch.lists(pixel)))
+}
+
+// The patches with the most shortfall come first. Among equals they go left to right, and then up.
+pub fn thin_patches(coverage: Coverage) -> List<Patch> {
+  // Each thin pixel of the target is listed once, with its own total, and nothing else is listed.
+  claim every pixel: Pixel {
+    listings(result, pixel) == one_if(
+      coverage.survey.target.has(pixel.x, pixel.y)
+        and pixel.total == coverage.survey.total_at(coverage.exposures, pixel.x, pixel.y)
+        and pixel.total < coverage.survey.depth
+    )
+  }
+
+  survey = coverage.survey
+  var patches = sweep(coverage.totals, survey.target, survey.depth)
+  patches.sort_by(patch => -patch.shortfall(survey.depth))
+  patches
+}
+
+// `latest` has the index of the last patch that was begun with each bottom and top.
+type Found { patches: List<Patch> = [], latest: Map<(Int, Int), Size> = Map() }
+
+fn sweep(totals: Line<Line<Int>>, target: Rect, depth: Millis) -> List<Patch> {
+  claim every pixel: Pixel {
+    listings(result, pixel) == one_if(
+      target.has(pixel.x, pixel.y)
+        and pixel.total == totals.at(pixel.x).at(pixel.y)
+        and pixel.total < depth
+    )
+  }
+
+  var found = Found {}, left = target.left, index: Size = 0
+  while left < target.right {
+    invariant target.left <= left <= target.right and index <= totals.index_at(left)
+    invariant every pixel: Pixel {
+      listings(found.patches, pixel) == one_if(
+        target.has(pixel.x, pixel.y)
+          and pixel.x < left
+          and pixel.total == totals.at(pixel.x).at(pixel.y)
+          and pixel.total < depth
+      )
+    }
+
+    index = totals.seek(index, left)
+    right = totals.end(index, target.right)
+    found.add_strip(totals.value(index), Rect { ..target, left, right }, depth)
+    left = right
+  }
+
+  found.patches
+}
+
+fn Found.add_strip(edit self, strip: Line<Int>, bounds: Rect, depth: Millis) {
+  claim every pixel: Pixel {
+    listings(@patches, pixel)
+      == listings(old @patches, pixel) + one_if(
+        bounds.has(pixel.x, pixel.y) and pixel.total == strip.at(pixel.y) and pixel.total < depth
+      )
+  }
+
+  var bottom = bounds.bottom, index: Size = 0
+  while bottom < bounds.top {
+    invariant bounds.bottom <= bottom <= bounds.top and index <= strip.index_at(bottom)
+    invariant every pixel: Pixel {
+      listings(@patches, pixel)
+        == listings(old @patches, pixel) + one_if(
+          bounds.has(pixel.x, pixel.y)
+            and pixel.y < bottom
+            and pixel.total == strip.at(pixel.y)
+            and pixel.total < depth
+        )
+    }
+
+    index = strip.seek(index, bottom)
+    top = strip.end(index, bounds.top)
+    value = strip.value(index)
+    if value < depth {
+      @add(Patch { rect: Rect { ..bounds, bottom, top }, total: value })
+    }
+
+    bottom = top
+  }
+}
+
+// Widens the patch on the left of `piece` if the two match, and otherwise begins a new patch.
+fn Found.add(edit self, piece: Patch) {
+  claim every pixel: Pixel {
+    listings(@patches, pixel) == listings(old @patches, pixel) + one_if(piece.lists(pixel))
+  }
+
+  rows = (Int(piece.rect.bottom), Int(piece.rect.top))
+  if @latest.get(rows) is some(index) and continues(@patches[index], piece) {
+    @patches[index].rect.right = piece.rect.right
+  } else {
+    @latest[rows] = @patches.size
+    @patches.push(piece)
+  }
+}
+
+fn continues(patch: Patch, piece: Patch) -> Bool {
+  patch.total == piece.total
+    and patch.rect.right == piece.rect.left
+    and patch.rect.bottom == piece.rect.bottom
+    and patch.rect.top == piece.rect.top
+}

@@ -1,0 +1,45 @@
+import ./model
+import ./samples { SmallExposure, SmallSurvey, rect, small_exposures }
+import ./sky { Camera, Exposure, Survey }
+
+const unshifted = [Exposure { dx: 0, dy: 0, duration: 5 }]
+
+test "a gap is one patch, even where the strips beside it differ" {
+  camera = Camera {
+    sensors: [rect(0, 0, 9, 4), rect(0, 5, 9, 4)],
+    defects: [rect(6, 7, 1, 1), rect(2, 0, 1, 2)],
+  }
+
+  coverage = Coverage(Survey { camera, target: rect(0, 0, 9, 9), depth: 5 }, unshifted)
+  expect thin_patches(coverage).map(patch => patch.rect)
+    == [rect(0, 4, 9, 1), rect(2, 0, 1, 2), rect(6, 7, 1, 1)]
+}
+
+test "a small deep hole can matter more than a large shallow one" {
+  camera = Camera { sensors: [rect(0, 0, 3, 1)], defects: [] }
+  coverage = Coverage(Survey { camera, target: rect(0, 0, 4, 1), depth: 6 }, unshifted)
+  expect thin_patches(coverage)
+    == [Patch { rect: rect(3, 0, 1, 1), total: 0 }, Patch { rect: rect(0, 0, 3, 1), total: 5 }]
+}
+
+test "the patches are the model's thin pixels, worst first" (
+  small: SmallSurvey,
+  taken: List<SmallExposure>,
+) {
+  survey = small.survey()
+  exposures = small_exposures(taken)
+  patches = thin_patches(Coverage(survey, exposures))
+  thin = model.pixels(survey, exposures).filter(pixel => pixel.total < survey.depth)
+  for pixel in thin {
+    expect patches
+        .filter(patch => model.has(patch.rect, pixel.x, pixel.y))
+        .map(patch => patch.total)
+      == [pixel.total]
+  }
+
+  expect patches.sum(patch => patch.rect.area()) == thin.size
+  expect patches.sum(patch => patch.shortfall(survey.depth)) == model.shortfall(survey, exposures)
+  expect patches
+    .map(patch => (-patch.shortfall(survey.depth), Int(patch.rect.left), Int(patch.rect.bottom)))
+    .is_sorted()
+}
