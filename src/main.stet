@@ -19,10 +19,13 @@ import ./shortfall
 //   candidate DX DY SECONDS
 data Options {
   files: List<cli.FileOrDash>,
-  max_shifts: Size?,  // add at most N shifts
+  max_shifts: Size?,   // add at most N shifts
+  patches: Size = 20,  // list the N worst thin patches
 }
 
-Options is cli.Cli { files as "FILE", max_shifts as "-n --max-shifts N" }
+Options is cli.Cli {
+  files as "FILE", max_shifts as "-n --max-shifts N", patches as "-p --patches N"
+}
 
 fn read_lines(edit draft: Draft, name: Str, take reader: io.Reader) {
   var line_number = 0
@@ -53,6 +56,8 @@ fn run(given: Input, options: Options) -> Text {
   if not steps.is_empty() {
     sections.push(report.areas("Coverage after the plan", coverage))
   }
+
+  sections.push(report.thin_patches(coverage, options.patches))
 
   sections.join("\n")
 }

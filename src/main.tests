@@ -37,6 +37,11 @@ const empty_plan = """
   Plan (0 further shifts, 0 s)
     No candidate removes any more of the shortfall.
 
+  Remaining thin patches (2 rectangles, 4 pixels)
+    x  y  width  height  seconds  shortfall
+    4  0      1       2     20.5         79
+    7  0      1       2     20.5         79
+
   """
 
 const candidates = "candidate 0 0 60\ncandidate -1 1 30\ncandidate 2 0 30\n"
@@ -67,6 +72,8 @@ test "a plan is printed with the coverage that it gives" with scenarios {
           all      18  100.00%
       Shortfall: 0 pixel-seconds
 
+    No thin patches remain.
+
     """
 
   with_tool(() => {
@@ -80,6 +87,17 @@ test "a plan says when it was cut short" with scenarios {
     printed = run_command("camera night - -n 1", input: candidates).stdout
     expect printed.contains("120      38\n  The plan stops at the limit of 1 shift.\n")
     expect run_command("camera night --max-shifts=-1").exit_code == 2
+  })
+}
+
+test "patches that aren't shown are counted" with scenarios {
+  with_tool(() => {
+    expect run_command("camera night -p 1").stdout.ends_with(
+      "4  0      1       2     20.5         79\n  1 not shown. To list them all, add --patches 2.\n"
+    )
+    expect run_command("camera night -p 0").stdout
+      .ends_with("(2 rectangles, 4 pixels)\n  2 not shown. To list them all, add --patches 2.\n")
+    expect not run_command("camera night -p 2").stdout.contains("not shown")
   })
 }
 

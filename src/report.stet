@@ -2,6 +2,7 @@
 import unicode
 import ./coverage { Coverage }
 import ./levels
+import ./patches
 import ./planner { Step }
 import ./shortfall
 import ./sky { Seconds }
@@ -60,6 +61,38 @@ pub fn plan(steps: [Step], left_over: i128, limit: Size?) -> Text {
   time = seconds(steps.sum(step => Int(step.exposure.duration)))
   listing = if steps.is_empty() { "" } else { table(rows) }
   "Plan ({steps.size.with_noun("further shift")}, {time} s)\n{listing}  {ending}\n"
+}
+
+// Lists the worst patches, up to `most` of them, and says how many it left out.
+pub fn thin_patches(coverage: Coverage, most: Size) -> Text {
+  found = patches.thin_patches(coverage)
+  if found.is_empty() { return "No thin patches remain.\n" }
+
+  var rows: List<List<Text>> = [["x", "y", "width", "height", "seconds", "shortfall"]]
+  for patch in found.first_items(most) {
+    rect = patch.rect
+    lacking = pixel_seconds(patch.shortfall(coverage.survey.depth))
+    rows.push([
+      "{rect.left}",
+      "{rect.bottom}",
+      "{rect.width()}",
+      "{rect.height()}",
+      seconds(patch.total),
+      lacking,
+    ])
+  }
+
+  area = found.sum(patch => patch.rect.area())
+  var text =
+    "Remaining thin patches ({found.size.with_noun("rectangle")}, {area.with_noun("pixel")})\n"
+  if most > 0 { text.add(table(rows)) }
+  if found.size > most {
+    text.add(
+      "  {(found.size - most).with_commas()} not shown. To list them all, add --patches {found.size}.\n"
+    )
+  }
+
+  text
 }
 
 fn table(rows: [List<Text>]) -> Text {
