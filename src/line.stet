@@ -97,6 +97,17 @@ pub fn combine<A, B, C: Equal>(
   combined
 }
 
+// Changes each value in `from..to`. Runs that become equal are joined.
+pub fn Line.map<T, U: Equal + Owned>(
+  self,
+  from: Int,
+  to: Int,
+  take rest: U,
+  change: fn(T) -> U,
+) -> Line<U> {
+  combine(self, constant(false), 0, from, to, rest, (value, _) => change(value))
+}
+
 // Adds up `term` at each position in `from..to`, with `over` moved along by `shift`.
 pub fn sum_pairs<A, B>(
   under: Line<A>,

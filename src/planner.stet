@@ -1,5 +1,4 @@
 // Chooses further shifts, one at a time.
-import parallel
 import ./coverage { Coverage }
 import ./shortfall
 import ./sky { Exposure, Survey }
@@ -80,7 +79,7 @@ fn best_step(coverage: Coverage, candidates: [Exposure]) -> Step? {
     none => none_helps(coverage.survey, coverage.exposures, candidates)
   }
 
-  gains = parallel.map(candidates, candidate => shortfall.gain(coverage, candidate))
+  gains = shortfall.gains(coverage, candidates)
   best = try gains.find_max_by(gain => gain)
   if gains[best] <= 0 { return none }
   Step { candidate: best, exposure: candidates[best], gain: gains[best] }

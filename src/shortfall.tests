@@ -2,14 +2,16 @@ import ./model
 import ./samples { SmallExposure, SmallSurvey, rect, small_exposures }
 import ./sky { Camera, max_coordinate, max_seconds }
 
+fn gain_of(coverage: Coverage, next: Exposure) -> i128 { gains(coverage, [next])[0] }
+
 test "time beyond the depth, or outside the target, removes nothing" {
   camera = Camera { sensors: [rect(0, 0, 2, 1)], defects: [] }
   survey = Survey { camera, target: rect(0, 0, 3, 1), depth: 10 }
   coverage = Coverage(survey, [Exposure { dx: 0, dy: 0, duration: 7 }])
   expect remaining(coverage) == 3 + 3 + 10
-  expect gain(coverage, Exposure { dx: 1, dy: 0, duration: 100 }) == 3 + 10
-  expect gain(coverage, Exposure { dx: 2, dy: 0, duration: 4 }) == 4
-  expect gain(coverage, Exposure { dx: 3, dy: 0, duration: 4 }) == 0
+  expect gain_of(coverage, Exposure { dx: 1, dy: 0, duration: 100 }) == 3 + 10
+  expect gain_of(coverage, Exposure { dx: 2, dy: 0, duration: 4 }) == 4
+  expect gain_of(coverage, Exposure { dx: 3, dy: 0, duration: 4 }) == 0
 }
 
 test "the largest shortfall is exact" {
@@ -23,7 +25,7 @@ test "the largest shortfall is exact" {
 
   coverage = Coverage(survey, [])
   expect remaining(coverage) == 40_000_000_000_000_000_000_000_000_000
-  expect gain(coverage, Exposure { dx: 0, dy: 0, duration: longest }) == remaining(coverage)
+  expect gain_of(coverage, Exposure { dx: 0, dy: 0, duration: longest }) == remaining(coverage)
 }
 
 test "shortfall and gain are the model's" (small: SmallSurvey, shots: List<SmallExposure>) {
@@ -31,6 +33,11 @@ test "shortfall and gain are the model's" (small: SmallSurvey, shots: List<Small
   for count, next in exposures {
     coverage = Coverage(small.survey(), exposures[..count])
     expect remaining(coverage) == model.shortfall(small.survey(), exposures[..count])
-    expect gain(coverage, next) == model.gain(small.survey(), exposures[..count], next)
+    expect gain_of(coverage, next) == model.gain(small.survey(), exposures[..count], next)
+
+    // Candidates of different lengths are measured together.
+    candidates = exposures[count..].first_items(3)
+    expect gains(coverage, candidates)
+      == candidates.map(each => i128(model.gain(small.survey(), exposures[..count], each)))
   }
 }
