@@ -71,9 +71,8 @@ fn main() -> u8 {
     }
   }
 
-  io.write_stdout(run(given, options)) catch e {
-    return io.report(3, "mosaic: output was lost: {e}")
-  }
+  output = run(given, options)
+  io.with_stdout(add => add(output)) catch e { return io.report(3, "mosaic: output was lost: {e}") }
 
   0
 }

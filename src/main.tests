@@ -1,5 +1,5 @@
 // These tests run the real main on a simulated machine.
-import server/scenarios { CommandResult, run_command }
+import server/scenarios { CommandResult, run_command, start_command }
 import ./model
 import ./samples { Brief, Near, Side, SmallExposure, SmallRect, rect, small_exposures }
 import ./sky { Camera, Survey }
@@ -123,6 +123,14 @@ test "a missing file or an unknown option exits with 2" with scenarios {
       == CommandResult { exit_code: 2, stderr: "mosaic: \"x\": no such file or folder\n" }
     expect run_command("--wrong").exit_code == 2
     expect run_command("--help").stdout.contains("candidate DX DY SECONDS")
+  })
+}
+
+test "a reader that goes away ends the command with 141" with scenarios {
+  with_tool(() => {
+    process = start_command("camera night")
+    process.close_output()
+    expect process.wait_for_exit(1m) == 141
   })
 }
 
