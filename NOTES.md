@@ -18,3 +18,13 @@
    my limit while a candidate would still help.
 6. The thin patches are exactly the pixels that are still below the depth, each of them once.
 7. A mistake in my input is refused with its line, and never turned into a plan.
+
+## Other rules that a user would notice
+- Sensors may touch, but two that overlap or share a name are refused.
+- A defect has to lie within its sensor, and come after that sensor's line.
+- Only the first mistake in the input is reported, and no report is printed.
+- A pixel whose total equals the depth isn't thin.
+- A patch is a rectangle with one total, so a thin region of another shape is listed as several.
+  Patches with equal shortfall are listed by x, and then by y.
+- Shares are rounded to 0.01%, but never to 0% or 100%. All other numbers are exact.
+- The coverage after the plan is left out if the plan is empty.

@@ -1,4 +1,102 @@
 # Telescope Mosaic Depth Planner
 
 Adds up exposure over shifted copies of a gapped camera layout, and chooses further shifts that fill
-the thinly covered sky.
+the thinly covered sky. It prints the area at each total exposure, the plan, and the thin patches
+that remain.
+
+## Running it
+
+    stet build -o tmp/mosaic
+    tmp/mosaic examples/camera.txt examples/night.txt --max-shifts 1 --patches 3
+
+```text
+Camera: 4 sensors, 3,998,848 live pixels
+Target: 1800 x 1800 pixels, to a depth of 600 s
+
+Coverage so far (2 exposures)
+  seconds     pixels    share
+        0     55,050    1.70%  thin
+      300    176,829    5.46%  thin
+      600  3,008,121   92.84%
+      all  3,240,000  100.00%
+  Shortfall: 86,078,700 pixel-seconds
+
+Plan (1 further shift, 300 s)
+  step  dx  dy  seconds     removes      leaves
+     1  90  90      300  67,984,200  18,094,500
+  The plan stops at the limit of 1 shift.
+
+Coverage after the plan (3 exposures)
+  seconds     pixels    share
+        0      1,215    0.04%  thin
+      300     57,885    1.79%  thin
+      600    311,056    9.60%
+      900  2,869,844   88.58%
+      all  3,240,000  100.00%
+  Shortfall: 18,094,500 pixel-seconds
+
+Remaining thin patches (19 rectangles, 59,100 pixels)
+     x     y  width  height  seconds  shortfall
+  1025   100     15     990      300  4,455,000
+   100  1025    900      15      300  4,050,000
+  1025  1130     15     770      300  3,465,000
+  16 not shown. To list them all, add --patches 19.
+```
+
+A pixel is *thin* if its total is below the depth, and the *shortfall* is the time that all the thin
+pixels lack. A step's `removes` and `leaves` are shortfalls, in pixel-seconds.
+
+- `-n N` or `--max-shifts N` limits the plan. Without it, the plan goes on until no candidate helps.
+- `-p N` or `--patches N` lists the N patches with the most shortfall. The default is 20.
+
+It exits with 0 if it printed a report, even one with thin patches, 1 for a mistake in the input, 2
+for a wrong option or a file that it can't read, and 3 if output was lost.
+
+## The input
+
+The files are read in order, as one text. `-`, or no file at all, means standard input. `#` begins
+a comment.
+
+| Line | Meaning |
+|-|-|
+| `sensor NAME X Y WIDTH HEIGHT` | A sensor, by its lowest x and y. There's at least one. |
+| `dead SENSOR X Y WIDTH HEIGHT` | Dead pixels, counted from 0 0 at that sensor's corner |
+| `column SENSOR X` | A whole dead column, counted from 0 |
+| `target X Y WIDTH HEIGHT` | The sky to cover. There's exactly one. |
+| `depth SECONDS` | The total that each pixel of the target should get. There's exactly one. |
+| `taken DX DY SECONDS` | An exposure that was already taken |
+| `candidate DX DY SECONDS` | An exposure that the plan may use, any number of times |
+
+A shift puts the camera's pixel (x, y) on the sky's pixel (x + DX, y + DY). Edges and shifts are
+whole pixels within ±1,000,000,000. Times run from 0.001 to 10,000,000 seconds, in steps of 0.001.
+
+The work depends on the numbers of edges, exposures and candidates, and not on the area. On four
+cores, with 400 candidates:
+
+| Sensors | Defects | Taken + planned | Time | Memory |
+|-:|-:|-:|-:|-:|
+| 60 | 180 | 5 + 8 | 0.4 s | 25 MB |
+| 60 | 6,600 | 5 + 19 | 6 s | 200 MB |
+| 192 | 10,560 | 20 + 22 | 60 s | 1.3 GB |
+
+Adding up takes time in proportion to the square of the number of different shifts, so 1,000 of them
+on 8 sensors take 40 s.
+
+## What's proved, and what's tested
+
+These are proved for every run that finishes, against the pixel-by-pixel definitions in
+src/sky.stet:
+
+- The areas at all exposure totals add up exactly to the target's area, and each one is the number
+  of target pixels with that total.
+- A pixel's total counts just the exposures that put a live pixel on it. Gaps and dead pixels give
+  nothing, however many defects overlap.
+- Each added shift is the candidate that removes the most remaining shortfall at that step, and the
+  first such candidate if several tie. It removes some, and exactly the amount that the step gives.
+- The plan keeps to `--max-shifts`, and otherwise ends only when no candidate helps.
+- The full list of patches has each thin pixel once, with its total, and no other pixel.
+
+Reading the input, which includes placing each defect on its sensor, is only tested. So are printing
+the results, the count of live pixels, and the order and shortfalls of the patches. The tests
+compare each stage, and the printed tables, with a slow model that visits every pixel. Overflow is
+checked at run time wherever it isn't ruled out.
