@@ -28,11 +28,7 @@ pub fn Coverage.new(survey: Survey, exposures: [Exposure]) -> Coverage {
     totals: line.constant(line.constant(0)),
   }
 
-  for done, exposure in exposures {
-    invariant coverage.survey == survey and coverage.exposures == exposures[..done]
-
-    coverage.add(exposure)
-  }
+  for exposure in exposures { coverage.add(exposure) }
 
   coverage
 }

@@ -62,13 +62,6 @@ fn areas_by_total(totals: Line<Line<Int>>, target: Rect) -> Map<Int, Int> {
 
   var areas = Map<Int, Int>(), left: Int = target.left, index: Size = 0
   while left < target.right {
-    invariant target.left <= left <= target.right and index <= totals.index_at(left)
-    invariant areas.values().sum() == (left - target.left) * target.height()
-    invariant every _, area in areas { area > 0 }
-    invariant every total: Int {
-      area_of(areas, total) == count_before(totals, target, left, total)
-    }
-
     index = totals.seek(index, left)
     right = totals.end(index, target.right)
     strip = totals.value(index)

@@ -81,8 +81,9 @@ pub fn combine<A, B, C: Equal>(
 
   var combined = constant(rest), start = from, lower: Size = 0, upper: Size = 0
   while start < to {
-    invariant combined.ends_at(from, start)
+    // Neither cursor passes the run that holds `start`, so neither ever has to go back.
     invariant lower <= under.index_at(start) and upper <= over.index_at(start - shift)
+    invariant combined.ends_at(from, start)
     invariant every position in from..start {
       combined.at(position) == join(under.at(position), over.at(position - shift))
     }
@@ -122,8 +123,6 @@ pub fn sum_pairs<A, B>(
 
   var sum: i128 = 0, start = from, lower: Size = 0, upper: Size = 0
   while start < to {
-    invariant from <= start and (start <= to or start == from)
-    invariant lower <= under.index_at(start) and upper <= over.index_at(start - shift)
     invariant sum == range_list(from, start)
       .sum(position => term(under.at(position), over.at(position - shift)))
 

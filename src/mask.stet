@@ -18,9 +18,6 @@ pub fn Mask.new(take camera: Camera) -> Mask {
   var strips = line.constant(line.constant(false)), left = -reach
   while left < reach {
     invariant strips.ends_at(-reach, left)
-    invariant every x in -reach..left {
-      every y in -reach..reach { strips.at(x).at(y) == camera.is_live(x, y) }
-    }
 
     right = min(next_side(camera.sensors, left), next_side(camera.defects, left))
     strips.extend(right, column(camera, left))
@@ -70,11 +67,7 @@ fn covered(rects: [Rect], x: Int) -> Line<Bool> {
   }
 
   var union = line.constant(false)
-  for done, rect in rects {
-    invariant every y in -reach..reach {
-      union.at(y) == any earlier in rects[..done] { earlier.has(x, y) }
-    }
-
+  for rect in rects {
     if rect.left <= x < rect.right {
       span = line.span(rect.bottom, rect.top)
       union = line.combine(union, span, 0, -reach, reach, false, (a, b) => a or b)

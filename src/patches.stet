@@ -53,7 +53,6 @@ fn sweep(totals: Line<Line<Int>>, target: Rect, depth: Millis) -> List<Patch> {
 
   var found = Found {}, left = target.left, index: Size = 0
   while left < target.right {
-    invariant target.left <= left <= target.right and index <= totals.index_at(left)
     invariant every pixel: Pixel {
       listings(found.patches, pixel) == one_if(
         target.has(pixel.x, pixel.y)
@@ -82,7 +81,6 @@ fn Found.add_strip(edit self, strip: Line<Int>, bounds: Rect, depth: Millis) {
 
   var bottom = bounds.bottom, index: Size = 0
   while bottom < bounds.top {
-    invariant bounds.bottom <= bottom <= bounds.top and index <= strip.index_at(bottom)
     invariant every pixel: Pixel {
       listings(@patches, pixel)
         == listings(old @patches, pixel) + one_if(

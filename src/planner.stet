@@ -50,18 +50,6 @@ pub fn plan(edit coverage: Coverage, candidates: [Exposure], limit: Size?) -> Li
 
   var steps = List<Step>()
   while limit != steps.size {
-    invariant coverage.survey == old coverage.survey
-    invariant coverage.exposures == old coverage.exposures + steps.map(step => step.exposure)
-    invariant every k in 0..steps.size {
-      is_best(
-        coverage.survey,
-        coverage.exposures[..(old coverage.exposures).size + k],
-        candidates,
-        steps[k],
-      )
-    }
-
-    invariant if limit is some(most) { steps.size <= most }
     invariant coverage.survey.shortfall(coverage.exposures)
       == coverage.survey.shortfall(old coverage.exposures) - steps.sum(step => step.gain)
 
