@@ -96,7 +96,7 @@ src/sky.stet:
 - The plan keeps to `--max-shifts`, and otherwise ends only when no candidate helps.
 - The full list of patches has each thin pixel once, with its total, and no other pixel.
 
-Reading the input, which includes placing each defect on its sensor, is only tested. So are printing
-the results, the count of live pixels, and the order and shortfalls of the patches. The tests
-compare each stage, and the printed tables, with a slow model that visits every pixel. Overflow is
-checked at run time wherever it isn't ruled out.
+Reading the options and the input, which includes placing each defect on its sensor, is only tested.
+So are printing the results, the count of live pixels, and the order and shortfalls of the patches.
+The tests compare each stage, and the printed tables, with a slow model that visits every pixel.
+Overflow is checked at run time wherever it isn't ruled out.
