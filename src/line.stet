@@ -109,6 +109,10 @@ pub fn Line.map<T, U: Equal + Owned>(
   combine(self, constant(false), 0, from, to, rest, (value, _) => change(value))
 }
 
+// Within these limits, a sum can't overflow an i128.
+const max_position = 1 << 32
+const max_term: i128 = 1 << 90
+
 // Adds up `term` at each position in `from..to`, with `over` moved along by `shift`.
 pub fn sum_pairs<A, B>(
   under: Line<A>,
@@ -118,11 +122,18 @@ pub fn sum_pairs<A, B>(
   to: Int,
   term: fn(A, B) -> i128,
 ) -> i128 {
+  proved require -max_position <= from <= max_position and -max_position <= to <= max_position
+  proved require every position in from..to {
+    0 <= term(under.at(position), over.at(position - shift)) <= max_term
+  }
+
   claim result
     == range_list(from, to).sum(position => term(under.at(position), over.at(position - shift)))
 
   var sum: i128 = 0, start = from, lower: Size = 0, upper: Size = 0
   while start < to {
+    invariant from <= start
+    invariant 0 <= sum <= max_term * (start - from)
     invariant sum == range_list(from, start)
       .sum(position => term(under.at(position), over.at(position - shift)))
 
@@ -137,6 +148,8 @@ pub fn sum_pairs<A, B>(
       value,
       position => term(under.at(position), over.at(position - shift)),
     )
+    prove 0 <= value <= max_term
+    prove 0 <= value * (end - start) <= max_term * (end - start)
     sum += value * (end - start)
     start = end
   }
@@ -146,6 +159,8 @@ pub fn sum_pairs<A, B>(
 
 // Adds up `term` at each position in `from..to`.
 pub fn Line.sum(self, from: Int, to: Int, term: fn(T) -> i128) -> i128 {
+  proved require -max_position <= from <= max_position and -max_position <= to <= max_position
+  proved require every position in from..to { 0 <= term(@at(position)) <= max_term }
   claim result == range_list(from, to).sum(position => term(@at(position)))
 
   sum_pairs(self, constant(false), 0, from, to, (value, _) => term(value))

@@ -48,6 +48,8 @@ fn read_input(files: [cli.FileOrDash]) -> Input {
 }
 
 fn run(given: Input, options: Options) -> Text {
+  claim terminates
+
   var coverage = Coverage(given.survey, given.taken)
   var sections: List<Text> = [report.heading(coverage), report.areas("Coverage so far", coverage)]
 

@@ -27,6 +27,9 @@ pub spec fn none_helps(survey: Survey, before: [Exposure], candidates: [Exposure
 
 // Adds candidates to the coverage until none helps, or it has added `limit` of them.
 pub fn plan(edit coverage: Coverage, candidates: [Exposure], limit: Size?) -> List<Step> {
+  // Even with no limit it ends, since each step removes some of a shortfall that can't go below 0.
+  claim terminates
+
   claim coverage.survey == old coverage.survey
   claim coverage.exposures == old coverage.exposures + result.map(step => step.exposure)
 
@@ -50,6 +53,7 @@ pub fn plan(edit coverage: Coverage, candidates: [Exposure], limit: Size?) -> Li
 
   var steps = List<Step>()
   while limit != steps.size {
+    decreases coverage.survey.shortfall(coverage.exposures)
     invariant coverage.survey.shortfall(coverage.exposures)
       == coverage.survey.shortfall(old coverage.exposures) - steps.sum(step => step.gain)
 

@@ -35,6 +35,11 @@ test "a candidate is repeated for as long as it helps" {
   expect choices(row(5), [], [shot(0, 2)]) == [(0, 4), (0, 4), (0, 2)]
 }
 
+test "a plan with no limit ends, even when each step removes very little" {
+  expect choices(row(2000), [], [shot(0, 1), shot(3, 1)])
+    == List.filled(2000, (0, 2)) + List.filled(2000, (1, 1))
+}
+
 test "nothing is planned if nothing helps, or the limit is 0" {
   expect choices(row(5), [], []).is_empty()
   expect choices(row(5), [], [shot(4, 5), shot(-2, 5)]).is_empty()

@@ -41,6 +41,7 @@ spec fn lack_in(strip: Line<Int>, survey: Survey) -> Int {
 }
 
 fn remaining_in(strip: Line<Int>, survey: Survey) -> i128 {
+  proved require every y in survey.target.bottom..survey.target.top { strip.at(y) >= 0 }
   claim result == lack_in(strip, survey)
 
   strip.sum(survey.target.bottom, survey.target.top, total => i128(lack(total, survey.depth)))
@@ -107,6 +108,7 @@ fn needs_in(strip: Line<Int>, target: Rect, depth: Millis, most: Millis) -> Line
 
 // Nearly all of a plan's time is spent here. It sweeps the shifted mask over the needs.
 fn gain(needs: Line<Line<Need>>, live: Line<Line<Bool>>, target: Rect, next: Exposure) -> i128 {
+  claim never panics  // A parallel loop is only known to end if nothing in it can panic.
   claim result == needs_met(needs, live, target, next)
 
   line.sum_pairs(
@@ -121,6 +123,7 @@ fn gain(needs: Line<Line<Need>>, live: Line<Line<Bool>>, target: Rect, next: Exp
 
 fn gain_in(strip: Line<Need>, live_strip: Line<Bool>, target: Rect, next: Exposure) -> i128 {
   claim result == needs_met_in(strip, live_strip, target, next)
+  claim 0 <= result <= next.duration * target.height()
 
   line.sum_pairs(
     strip,

@@ -43,6 +43,8 @@ pub data Survey { camera: Camera, target: Rect, depth: Millis }
 
 // The total exposure of one pixel of the sky.
 pub spec fn Survey.total_at(self, exposures: [Exposure], x: Int, y: Int) -> Int {
+  claim result >= 0
+
   exposures.sum(exposure => if @camera.is_live(x - exposure.dx, y - exposure.dy) {
     exposure.duration
   } else {
