@@ -25,6 +25,11 @@ pub spec fn none_helps(survey: Survey, before: [Exposure], candidates: [Exposure
   every i in 0..candidates.size { survey.gain(before, candidates[i]) <= 0 }
 }
 
+// The time that has been spent with the telescope at the same shift as `next`.
+pub spec fn time_at_shift(before: [Exposure], next: Exposure) -> Int {
+  before.sum(each => if each.dx == next.dx and each.dy == next.dy { each.duration } else { 0 })
+}
+
 // Adds candidates to the coverage until none helps, or it has added `limit` of them.
 pub fn plan(edit coverage: Coverage, candidates: [Exposure], limit: Size?) -> List<Step> {
   // Even with no limit it ends, since each step removes some of a shortfall that can't go below 0.
@@ -40,6 +45,19 @@ pub fn plan(edit coverage: Coverage, candidates: [Exposure], limit: Size?) -> Li
       coverage.exposures[..(old coverage.exposures).size + k],
       candidates,
       result[k],
+    )
+  }
+
+  // No night is wasted on a shift that has already had the whole depth. So a candidate is used at
+  // most `depth / duration` times, rounded up.
+  claim every k in 0..result.size {
+    time_at_shift(coverage.exposures[..(old coverage.exposures).size + k], result[k].exposure)
+      < coverage.survey.depth
+  } by {
+    full_shift_gains_nothing(
+      coverage.survey,
+      coverage.exposures[..(old coverage.exposures).size + k],
+      result[k].exposure,
     )
   }
 
@@ -75,4 +93,22 @@ fn best_step(coverage: Coverage, candidates: [Exposure]) -> Step? {
   best = try gains.find_max_by(gain => gain)
   if gains[best] <= 0 { return none }
   Step { candidate: best, exposure: candidates[best], gain: gains[best] }
+}
+
+proof fn full_shift_gains_nothing(survey: Survey, before: [Exposure], next: Exposure) {
+  claim if time_at_shift(before, next) >= survey.depth { survey.gain(before, next) == 0 }
+
+  if time_at_shift(before, next) < survey.depth { return }
+  prove every x in survey.target.left..survey.target.right {
+    survey.column_shortfall(before, x) == survey.column_shortfall(before + [next], x)
+  } by {
+    prove every y in survey.target.bottom..survey.target.top {
+      max(survey.depth - survey.total_at(before, x, y), 0)
+        == max(survey.depth - survey.total_at(before + [next], x, y), 0)
+    } by {
+      prove if survey.camera.is_live(x - next.dx, y - next.dy) {
+        survey.total_at(before, x, y) >= time_at_shift(before, next)
+      }
+    }
+  }
 }
