@@ -78,9 +78,21 @@ fn covered(rects: [Rect], x: Int) -> Line<Bool> {
 }
 
 pub fn Mask.live_area(self) -> Int {
-  Int(@is_live.sum(-reach, reach, strip => strip.sum(-reach, reach, is_live => if is_live {
-    1
-  } else {
-    0
-  })))
+  claim result == @camera.live_area()
+
+  prove every x in -max_coordinate..max_coordinate {
+    live_count(@is_live.at(x)) == @camera.live_in_column(x)
+  }
+
+  Int(@is_live.sum(-max_coordinate, max_coordinate, strip => live_in(strip)))
+}
+
+spec fn live_count(strip: Line<Bool>) -> Int {
+  range_list(-max_coordinate, max_coordinate).sum(y => if strip.at(y) { 1 } else { 0 })
+}
+
+fn live_in(strip: Line<Bool>) -> i128 {
+  claim result == live_count(strip)
+
+  strip.sum(-max_coordinate, max_coordinate, is_live => if is_live { 1 } else { 0 })
 }

@@ -35,6 +35,15 @@ pub spec fn Camera.is_live(self, x: Int, y: Int) -> Bool {
     and not (any defect in @defects { defect.has(x, y) })
 }
 
+// How many of the camera's pixels are live. No rectangle reaches beyond `max_coordinate`.
+pub spec fn Camera.live_area(self) -> Int {
+  range_list(-max_coordinate, max_coordinate).sum(x => @live_in_column(x))
+}
+
+pub spec fn Camera.live_in_column(self, x: Int) -> Int {
+  range_list(-max_coordinate, max_coordinate).sum(y => if @is_live(x, y) { 1 } else { 0 })
+}
+
 // With this shift, the camera's pixel (x, y) looks at the sky's pixel (x + dx, y + dy).
 pub data Exposure { dx: Coordinate, dy: Coordinate, duration: Millis }
 
