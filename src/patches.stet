@@ -23,6 +23,16 @@ pub spec fn listings(patches: [Patch], pixel: Pixel) -> Int {
 }
 
 // The patches with the most shortfall come first. Among equals they go left to right, and then up.
+pub spec fn is_in_order(first: Patch, second: Patch, depth: Millis) -> Bool {
+  if first.shortfall(depth) != second.shortfall(depth) {
+    first.shortfall(depth) > second.shortfall(depth)
+  } else if first.rect.left != second.rect.left {
+    first.rect.left < second.rect.left
+  } else {
+    first.rect.bottom <= second.rect.bottom
+  }
+}
+
 pub fn thin_patches(coverage: Coverage) -> List<Patch> {
   // Each thin pixel of the target is listed once, with its own total, and nothing else is listed.
   claim every pixel: Pixel {
@@ -33,9 +43,13 @@ pub fn thin_patches(coverage: Coverage) -> List<Patch> {
     )
   }
 
+  claim every j in 0..result.size {
+    every i in 0..j { is_in_order(result[i], result[j], coverage.survey.depth) }
+  }
+
   survey = coverage.survey
   var patches = sweep(coverage.totals, survey.target, survey.depth)
-  patches.sort_by(patch => -patch.shortfall(survey.depth))
+  patches.sort_by(patch => (-patch.shortfall(survey.depth), patch.rect.left, patch.rect.bottom))
   patches
 }
 

@@ -22,6 +22,17 @@ test "a small deep hole can matter more than a large shallow one" {
     == [Patch { rect: rect(3, 0, 1, 1), total: 0 }, Patch { rect: rect(0, 0, 3, 1), total: 5 }]
 }
 
+test "patches with equal shortfall go by x and then by y, whatever their shapes" {
+  camera = Camera {
+    sensors: [rect(-5, -5, 10, 10)],
+    defects: [rect(2, -4, 1, 2), rect(-3, 2, 1, 2), rect(-3, -1, 2, 1), rect(0, 4, 3, 1)],
+  }
+
+  coverage = Coverage(Survey { camera, target: rect(-5, -5, 10, 10), depth: 5 }, unshifted)
+  expect thin_patches(coverage).map(patch => patch.rect)
+    == [rect(0, 4, 3, 1), rect(-3, -1, 2, 1), rect(-3, 2, 1, 2), rect(2, -4, 1, 2)]
+}
+
 test "the patches are the model's thin pixels, worst first" (
   small: SmallSurvey,
   taken: List<SmallExposure>,
