@@ -1,7 +1,9 @@
 // Lists the thin parts of the target, as rectangles that each have one total.
+part proofs/patches
+
 import ./coverage { Coverage }
 import ./line { Line }
-import ./sky { Millis, Rect }
+import ./sky { Exposure, Millis, Rect, Survey }
 
 pub data Patch { rect: Rect, total: Int }
 
@@ -22,6 +24,17 @@ pub spec fn listings(patches: [Patch], pixel: Pixel) -> Int {
   patches.sum(patch => one_if(patch.lists(pixel)))
 }
 
+// Each thin pixel of the target is listed once, with its own total, and nothing else is listed.
+pub spec fn lists_thin_pixels(patches: [Patch], survey: Survey, exposures: [Exposure]) -> Bool {
+  every pixel: Pixel {
+    listings(patches, pixel) == one_if(
+      survey.target.has(pixel.x, pixel.y)
+        and pixel.total == survey.total_at(exposures, pixel.x, pixel.y)
+        and pixel.total < survey.depth
+    )
+  }
+}
+
 // The patches with the most shortfall come first. Among equals they go left to right, and then up.
 pub spec fn is_in_order(first: Patch, second: Patch, depth: Millis) -> Bool {
   if first.shortfall(depth) != second.shortfall(depth) {
@@ -34,13 +47,24 @@ pub spec fn is_in_order(first: Patch, second: Patch, depth: Millis) -> Bool {
 }
 
 pub fn thin_patches(coverage: Coverage) -> List<Patch> {
-  // Each thin pixel of the target is listed once, with its own total, and nothing else is listed.
-  claim every pixel: Pixel {
-    listings(result, pixel) == one_if(
-      coverage.survey.target.has(pixel.x, pixel.y)
-        and pixel.total == coverage.survey.total_at(coverage.exposures, pixel.x, pixel.y)
-        and pixel.total < coverage.survey.depth
-    )
+  claim lists_thin_pixels(result, coverage.survey, coverage.exposures)
+
+  // A patch's shortfall is what its own pixels lack.
+  claim every patch in result {
+    patch.shortfall(coverage.survey.depth)
+      == Survey { ..coverage.survey, target: patch.rect }.shortfall(coverage.exposures)
+  } by {
+    shortfall_is_its_pixels(result, coverage.survey, coverage.exposures, patch)
+  }
+
+  // Between them, the patches have all of the thin area and all of the shortfall.
+  claim result.sum(patch => patch.rect.area()) == coverage.survey.thin_area(coverage.exposures) by {
+    areas_add_up(result, coverage.survey, coverage.exposures)
+  }
+
+  claim result.sum(patch => patch.shortfall(coverage.survey.depth))
+      == coverage.survey.shortfall(coverage.exposures) by {
+    shortfalls_add_up(result, coverage.survey, coverage.exposures)
   }
 
   claim every j in 0..result.size {
