@@ -8,6 +8,8 @@ pub data Input { survey: Survey, taken: List<Exposure>, candidates: List<Exposur
 // What's wrong with the input, in words for the person who wrote it.
 pub data Mistake { message: Text }
 
+type Length = Int where it >= 1
+
 table Keyword | operands: Str {
   sensor      | "NAME X Y WIDTH HEIGHT"
   dead        | "SENSOR X Y WIDTH HEIGHT"
@@ -42,8 +44,10 @@ pub fn Draft.add_line(edit self, line: [u8]) {
 
   match (keyword, words[1..]) {
     (:sensor, [name, x, y, width, height]) => @add_sensor(name, read_rect(x, y, width, height))
-    (:dead, [name, x, y, width, height]) => @add_defect(name, read_rect(x, y, width, height))
-    (:column, [name, x]) => @add_column(name, read_coordinate(x))
+    (:dead, [name, x, y, width, height]) => {
+      @add_defect(name, read_offset(x), read_offset(y), read_size(width), read_size(height))
+    }
+    (:column, [name, x]) => @add_defect(name, read_offset(x), 0, 1, @sensor(name).height())
     (:target, [x, y, width, height]) => {
       if @target is not none { fail Mistake { message: "there's already a target" } }
       @target = read_rect(x, y, width, height)
@@ -85,28 +89,16 @@ fn Draft.sensor(self, name: Str) -> Rect {
   @sensors.get(name) else fail Mistake { message: "no earlier line has a sensor {name}" }
 }
 
-// `defect` is measured from the sensor's own corner.
-fn Draft.add_defect(edit self, name: Str, defect: Rect) {
+// `x` and `y` are measured from the sensor's own corner.
+fn Draft.add_defect(edit self, name: Str, x: Int, y: Int, width: Length, height: Length) {
   sensor = @sensor(name)
-  if defect.left < 0
-      or defect.bottom < 0
-      or defect.right > sensor.width()
-      or defect.top > sensor.height() {
+  if x < 0 or y < 0 or width > sensor.width() - x or height > sensor.height() - y {
     fail outside(name, sensor)
   }
 
-  @defects.push(Rect {
-    left: sensor.left + defect.left,
-    bottom: sensor.bottom + defect.bottom,
-    right: sensor.left + defect.right,
-    top: sensor.bottom + defect.top,
-  })
-}
-
-fn Draft.add_column(edit self, name: Str, x: Int) {
-  sensor = @sensor(name)
-  if not (0 <= x < sensor.width()) { fail outside(name, sensor) }
-  @defects.push(Rect { ..sensor, left: sensor.left + x, right: sensor.left + x + 1 })
+  left = sensor.left + x
+  bottom = sensor.bottom + y
+  @defects.push(Rect { left, bottom, right: left + width, top: bottom + height })
 }
 
 fn outside(name: Str, sensor: Rect) -> Mistake {
@@ -125,12 +117,20 @@ fn read_rect(x: Str, y: Str, width: Str, height: Str) -> Rect {
 }
 
 fn read_far_side(near: Coordinate, size: Str) -> Coordinate {
-  if size.to_int() is some(pixels) and pixels >= 1 {
-    if pixels <= max_coordinate - near { return near + pixels }
-    fail Mistake { message: "the rectangle reaches beyond {max_coordinate.with_commas()}" }
-  }
+  pixels = read_size(size)
+  if pixels <= max_coordinate - near { return near + pixels }
+  fail Mistake { message: "the rectangle reaches beyond {max_coordinate.with_commas()}" }
+}
 
-  fail Mistake { message: "`{size}` isn't a size, which is a whole number of pixels from 1 up" }
+fn read_size(word: Str) -> Length {
+  if word.to_int() is some(pixels) and pixels >= 1 { return pixels }
+  fail Mistake { message: "`{word}` isn't a size, which is a whole number of pixels from 1 up" }
+}
+
+// An offset may be larger than any coordinate, since a sensor can begin below 0.
+fn read_offset(word: Str) -> Int {
+  word.to_int()
+    else fail Mistake { message: "`{word}` isn't a whole number of pixels within a sensor" }
 }
 
 fn read_coordinate(word: Str) -> Coordinate {

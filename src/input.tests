@@ -37,6 +37,20 @@ test "every keyword is read, and defects move into the camera's coordinates" {
   }
 }
 
+test "a defect may be anywhere on the largest sensor" {
+  text = """
+    sensor A -1000000000 -1000000000 2000000000 2000000000
+    column A 1999999999
+    dead A 0 1500000000 2000000000 1
+    target 0 0 1 1
+    depth 1
+    """
+
+  far = max_coordinate
+  expect parse(text).survey.camera.defects
+    == [rect(far - 1, -far, 1, 2 * far), rect(-far, far / 2, 2 * far, 1)]
+}
+
 test "a missing or repeated line is refused" {
   expect complaint("") == "the input needs a line `sensor NAME X Y WIDTH HEIGHT`"
   expect complaint("sensor A 0 0 1 1\ndepth 1")
@@ -67,6 +81,8 @@ test "an impossible camera is refused" {
     "dead A 0 -1 1 1",
     "dead A 4 0 2 1",
     "dead A 0 0 1 8",
+    "column A {Int.min_value()}",
+    "dead A {Int.max_value()} 0 {Int.max_value()} 1",
   )
   expect complaint("sensor A 2 2 5 7\n{defect}")
     == "the defect isn't within sensor A, whose pixels are 0 0 to 4 6"
@@ -76,6 +92,9 @@ test "a number out of range is refused" {
   shift = each("1.5", "x", "1000000001", "-1000000001", "99999999999999999999")
   expect complaint("taken {shift} 0 1")
     == "`{shift}` isn't a whole number of pixels from -1,000,000,000 to 1,000,000,000"
+
+  expect complaint("sensor A 0 0 5 5\ncolumn A 1.5")
+    == "`1.5` isn't a whole number of pixels within a sensor"
 
   time = each("0", "-1", "0.0005", "10000000.001", "nan", "1e999")
   expect complaint("depth {time}")
