@@ -1,4 +1,6 @@
 // Reads the text that describes a camera, a target and the exposures. README.md has the format.
+part format
+
 import ./sky {
   Camera, Coordinate, Exposure, Millis, Rect, Seconds, Survey, max_coordinate, max_seconds,
 }
@@ -29,10 +31,31 @@ pub type Draft {
   taken: List<Exposure> = [],
   candidates: List<Exposure> = [],
 }
+  // No pixel is on two sensors, and each defect is on one sensor. So it can't kill another's
+  // pixels.
+  claim every name, sensor in @sensors {
+    every other_name, other in @sensors { name == other_name or not sensor.overlaps(other) }
+  }
+  claim every defect in @defects {
+    any _, sensor in @sensors { defect.is_within(sensor) }
+  }
 
-pub fn Draft.new() -> Draft { Draft {} }
+pub fn Draft.new() -> Draft {
+  claim result.sensors.is_empty() and result.defects.is_empty()
+  claim result.target is none and result.depth is none
+  claim result.taken.is_empty() and result.candidates.is_empty()
+
+  Draft {}
+}
 
 pub fn Draft.add_line(edit self, line: [u8]) {
+  // Each good line is accepted as written, and each other line is refused.
+  claim succeeds
+    == (line.cut('#').0.utf8() is some(text) and (old self).allows(text.words().list()))
+  claim if succeeds {
+    line.cut('#').0.utf8() is some(text) and @records(old self, text.words().list())
+  }
+
   (content, _) = line.cut('#')
   text = content.utf8() else fail Mistake { message: "the line isn't UTF-8" }
   words = text.words().list()
@@ -63,6 +86,17 @@ pub fn Draft.add_line(edit self, line: [u8]) {
 }
 
 pub fn Draft.finish(take self) -> Input {
+  claim fails
+    == ((old self).sensors.is_empty() or (old self).target is none or (old self).depth is none)
+  claim if succeeds {
+    result.survey.camera.sensors == (old self).sensors.values()
+      and result.survey.camera.defects == (old self).defects
+      and result.survey.target == (old self).target
+      and result.survey.depth == (old self).depth
+      and result.taken == (old self).taken
+      and result.candidates == (old self).candidates
+  }
+
   if @sensors.is_empty() { fail missing(:sensor) }
   target = @target else fail missing(:target)
   depth = @depth else fail missing(:depth)

@@ -22,10 +22,26 @@ pub fn Rect.height(self) -> Int { @top - @bottom }
 pub fn Rect.area(self) -> Int { @width() * @height() }
 
 pub fn Rect.overlaps(self, other: Rect) -> Bool {
+  // They overlap just if they share a pixel.
+  claim result == any x in @left..@right {
+    any y in @bottom..@top { other.has(x, y) }
+  }
+
+  prove if @left < other.right
+      and other.left < @right
+      and @bottom < other.top
+      and other.bottom < @top {
+    other.has(max(@left, other.left), max(@bottom, other.bottom))
+  }
+
   @left < other.right and other.left < @right and @bottom < other.top and other.bottom < @top
 }
 
 pub spec fn Rect.has(self, x: Int, y: Int) -> Bool { @left <= x < @right and @bottom <= y < @top }
+
+pub spec fn Rect.is_within(self, outer: Rect) -> Bool {
+  outer.left <= @left and @right <= outer.right and outer.bottom <= @bottom and @top <= outer.top
+}
 
 // Sensors and defects are both in the camera's coordinates.
 pub data Camera { sensors: List<Rect>, defects: List<Rect> }

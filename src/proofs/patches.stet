@@ -65,13 +65,6 @@ spec fn column_weight(patches: [Patch], weight: fn(Int) -> Int, target: Rect, x:
   range_list(target.bottom, target.top).sum(y => weight_at(patches, weight, x, y))
 }
 
-spec fn is_within(inner: Rect, outer: Rect) -> Bool {
-  outer.left <= inner.left
-    and inner.right <= outer.right
-    and outer.bottom <= inner.bottom
-    and inner.top <= outer.top
-}
-
 // `after` has `value` more than `before` in `start..end`, and is the same elsewhere.
 proof fn add_span(
   from: Int,
@@ -96,7 +89,7 @@ proof fn add_span(
 
 // Weights can be added up a patch at a time, or a pixel at a time.
 proof fn by_patch_or_pixel(patches: [Patch], weight: fn(Int) -> Int, target: Rect) {
-  require every patch in patches { is_within(patch.rect, target) }
+  require every patch in patches { patch.rect.is_within(target) }
   claim patches.sum(patch => weight(patch.total) * patch.rect.area())
     == range_list(target.left, target.right).sum(x => column_weight(patches, weight, target, x))
 
@@ -140,7 +133,7 @@ proof fn by_patch_or_pixel(patches: [Patch], weight: fn(Int) -> Int, target: Rec
 
 proof fn patches_are_within(patches: [Patch], survey: Survey, exposures: [Exposure]) {
   require lists_thin_pixels(patches, survey, exposures)
-  claim every patch in patches { is_within(patch.rect, survey.target) } by {
+  claim every patch in patches { patch.rect.is_within(survey.target) } by {
     pixel_is_thin(patches, survey, exposures, patch, patch.rect.left, patch.rect.bottom)
     pixel_is_thin(patches, survey, exposures, patch, patch.rect.right - 1, patch.rect.top - 1)
   }
