@@ -1,4 +1,5 @@
 import ./samples { rect }
+import ./writer { Script }
 
 fn parse(text: Str) -> Input {
   var draft = Draft()
@@ -35,6 +36,11 @@ test "every keyword is read, and defects move into the camera's coordinates" {
     taken: [Exposure { dx: 0, dy: 0, duration: 30_000 }],
     candidates: [Exposure { dx: -3, dy: 4, duration: 1 }],
   }
+}
+
+test "any good input is read as it was written" (script: Script) {
+  written = script.written()
+  expect parse(written.lines.join("\n")) == written.input
 }
 
 test "a defect may be anywhere on the largest sensor" {

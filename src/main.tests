@@ -3,6 +3,7 @@ import server/scenarios { CommandResult, run_command, start_command }
 import ./model
 import ./samples { Brief, Near, Side, SmallExposure, SmallRect, rect, small_exposures }
 import ./sky { Camera, Survey }
+import ./writer { Script }
 
 // A gap at x = 4, and a dead column at x = 7.
 const camera = """
@@ -131,6 +132,40 @@ test "a reader that goes away ends the command with 141" with scenarios {
     process = start_command("camera night")
     process.close_output()
     expect process.wait_for_exit(1m) == 141
+  })
+}
+
+// How an input's lines are shared among a file, standard input and another file.
+data Delivery { first_cut: u8, second_cut: u8, has_returns: Bool, has_last_newline: Bool }
+
+const sources = ["first", "-", "last"]
+
+// The indexes of the lines that each source begins with, and then the number of lines.
+fn Delivery.starts(self, count: Int) -> List<Int> {
+  [0, Int(@first_cut) % (count + 1), Int(@second_cut) % (count + 1), count].sorted()
+}
+
+fn Delivery.run(self, lines: [List<u8>], options: Str) -> CommandResult {
+  starts = @starts(lines.size)
+  newline = if @has_returns { "\r\n" } else { "\n" }
+  texts = List.filled_by(sources.size, index => {
+    own = lines[starts[index]..starts[index + 1]]
+    text = own.join(newline.bytes)
+    if @has_last_newline and not own.is_empty() { text + newline.bytes } else { text }
+  })
+
+  scenarios.write_file(sources[0], texts[0])
+  scenarios.write_file(sources[2], texts[2])
+  run_command("{sources.join(" ")} {options}", input: texts[1])
+}
+
+test "any good input gets its report, however it's split" (script: Script, delivery: Delivery)
+    with scenarios {
+  written = script.written()
+  expected = run(written.input, Options { files: [], max_shifts: 2 })
+  with_tool(() => {
+    expect delivery.run(written.lines.map(line => copy line.bytes), "-n 2")
+      == CommandResult { stdout: expected }
   })
 }
 
