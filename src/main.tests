@@ -1,5 +1,6 @@
 // These tests run the real main on a simulated machine.
 import server/scenarios { CommandResult, run_command, start_command }
+import ./faults { Fault }
 import ./model
 import ./samples { Brief, Near, Side, SmallExposure, SmallRect, rect, small_exposures }
 import ./sky { Camera, Survey }
@@ -166,6 +167,31 @@ test "any good input gets its report, however it's split" (script: Script, deliv
   with_tool(() => {
     expect delivery.run(written.lines.map(line => copy line.bytes), "-n 2")
       == CommandResult { stdout: expected }
+  })
+}
+
+test "the first bad line is refused with its own file and line" (
+  script: Script,
+  fault: Fault,
+  pick: u8,
+  position: u8,
+  delivery: Delivery,
+  has_second_mistake: Bool,
+) with scenarios {
+  written = script.written()
+  bad = faults.bad_line(written, fault, pick)
+  index = bad.first + Int(position) % (bad.last - bad.first + 1)
+  var lines = written.lines.map(line => copy line.bytes)
+  lines.insert(index, bad.bytes)
+  if has_second_mistake { lines.push(copy "nonsense".bytes) }
+
+  starts = delivery.starts(lines.size)
+  source = starts.find_last_where(start => start <= index) else panic("the first starts at 0")
+  with_tool(() => {
+    outcome = delivery.run(lines, "-n 2")
+    expect outcome.exit_code == 1 and outcome.stdout == ""
+    expect outcome.stderr.starts_with("mosaic: {sources[source]}:{index - starts[source] + 1}: ")
+    expect outcome.stderr.contains(bad.complaint) and outcome.stderr.lines().size == 1
   })
 }
 
