@@ -1,9 +1,7 @@
 // These tests run the real main on a simulated machine.
 import server/scenarios { CommandResult, run_command, start_command }
 import ./faults { Fault }
-import ./model
-import ./samples { Brief, Near, Side, SmallExposure, SmallRect, rect, small_exposures }
-import ./sky { Camera, Survey }
+import ./nights { Night }
 import ./writer { Script }
 
 // A gap at x = 4, and a dead column at x = 7.
@@ -195,87 +193,9 @@ test "the first bad line is refused with its own file and line" (
   })
 }
 
-// Two sensors of 3 x 4 pixels, with a dead column and a dead row that cross on the second.
-data Night {
-  corner: Near,
-  column: Brief,
-  row: Brief,
-  target: SmallRect,
-  depth: Side,
-  taken: [SmallExposure; 2],
-  offered: [SmallExposure; 4],
-  limit: Side,
-}
-
-fn Night.survey(self) -> Survey {
-  layout = Camera {
-    sensors: [rect(-3, 0, 3, 4), rect(1, @corner, 3, 4)],
-    defects: [rect(@column, @corner, 1, 4), rect(1, @corner + @row, 3, 1)],
-  }
-
-  Survey { camera: layout, target: @target.rect(), depth: @depth }
-}
-
-fn Night.input(self) -> Text {
-  var text = """
-    sensor A -3 0 3 4
-    sensor B 1 {@corner} 3 4
-    column B {@column - 1}
-    dead B 0 {@row} 3 1
-    target {@target.x} {@target.y} {@target.width} {@target.height}
-    depth {@depth}
-
-    """
-
-  for shot in @taken { text.add("taken {shot.dx} {shot.dy} {shot.duration}\n") }
-  for shot in @offered { text.add("candidate {shot.dx} {shot.dy} {shot.duration}\n") }
-  text
-}
-
-// The whole numbers in each row of the table that has this title.
-fn rows_under(title: Str, printed: Str) -> List<List<Int>> {
-  section = printed.split_text("\n\n").first_where(each => each.starts_with(title)) else return []
-  section.lines()
-    .filter(row => row.words().first()?.to_int() is not none)
-    .map(row => row.words().filter_map(word => word.to_int()))
-}
-
-// The model has no units, so its times stand for seconds here.
-test "the printed tables are the model's" (drawn: Night) with scenarios {
-  survey = drawn.survey()
-  offered = small_exposures(drawn.offered)
-  var exposures = small_exposures(drawn.taken), steps = List<List<Int>>()
-  before = model.levels(survey, exposures)
-  for (index, gain) in model.plan(survey, small_exposures(drawn.taken), offered, drawn.limit) {
-    next = offered[index]
-    exposures.push(next)
-    steps.push([
-      steps.size + 1,
-      next.dx,
-      next.dy,
-      next.duration,
-      gain,
-      model.shortfall(survey, exposures),
-    ])
-  }
-
-  after = if steps.is_empty() { List<(Int, Int)>() } else { model.levels(survey, exposures) }
-  thin = model.pixels(survey, exposures).filter(pixel => pixel.total < survey.depth)
+test "the whole report is the model's" (drawn: Night) with scenarios {
   with_tool(() => {
-    printed = run_command("-n {drawn.limit} -p 36", input: drawn.input()).stdout
-    expect rows_under("Coverage so far", printed).map(row => (row[0], row[1])) == before
-    expect rows_under("Plan", printed) == steps
-    expect rows_under("Coverage after", printed).map(row => (row[0], row[1])) == after
-
-    var listed = List<model.Pixel>()
-    for row in rows_under("Remaining", printed) {
-      [left, bottom, width, height, total, lacking] = row else panic("a patch has six numbers")
-      expect lacking == width * height * (survey.depth - total)
-      for x in left..left + width {
-        for y in bottom..bottom + height { listed.push(model.Pixel { x, y, total }) }
-      }
-    }
-
-    expect listed.sorted_by(pixel => (pixel.x, pixel.y)) == thin
+    expect run_command(drawn.options(), input: drawn.input())
+      == CommandResult { stdout: drawn.report() }
   })
 }

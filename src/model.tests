@@ -10,6 +10,20 @@ pub fn is_live(camera: Camera, x: Int, y: Int) -> Bool {
     and not camera.defects.any(dead => has(dead, x, y))
 }
 
+// The sensors mustn't overlap.
+pub fn live_area(camera: Camera) -> Int {
+  var count = 0
+  for sensor in camera.sensors {
+    for x in sensor.left..sensor.right {
+      for y in sensor.bottom..sensor.top {
+        if is_live(camera, x, y) { count += 1 }
+      }
+    }
+  }
+
+  count
+}
+
 pub data Pixel { x: Int, y: Int, total: Int }
 
 // Each pixel of the target, with its total exposure.
@@ -67,4 +81,28 @@ pub fn plan(
   }
 
   chosen
+}
+
+pub data Patch { x: Int, y: Int, width: Int, height: Int, total: Int }
+
+// Cuts each column where its total changes, and joins the equal pieces of neighboring columns.
+pub fn patches(survey: Survey, exposures: [Exposure]) -> List<Patch> {
+  var found = List<Patch>()
+  for piece in pixels(survey, exposures).chunks_by(pixel => (pixel.x, pixel.total)) {
+    Pixel { x, y, total } = piece[0]
+    if total >= survey.depth { continue }
+    beside = found.find_where(patch => {
+      (patch.x + patch.width, patch.y, patch.height, patch.total) == (x, y, piece.size, total)
+    })
+
+    if beside is some(index) {
+      found[index].width += 1
+    } else {
+      found.push(Patch { x, y, width: 1, height: piece.size, total })
+    }
+  }
+
+  found.sorted_by(patch => {
+    (patch.width * patch.height * (patch.total - survey.depth), patch.x, patch.y)
+  })
 }

@@ -1,3 +1,5 @@
+import ./model_report
+
 test "times have no needless zeros" {
   expect [seconds(0), seconds(1), seconds(90_500), seconds(600_000)]
     == ["0", "0.001", "90.5", "600"]
@@ -13,4 +15,10 @@ test "shares are rounded, but never to nothing or to everything" {
 test "a shortfall is printed exactly" {
   expect [pixel_seconds(0), pixel_seconds(50), pixel_seconds(1_000_000)] == ["0", "0.05", "1,000"]
   expect pixel_seconds(40_000_000_000_000_000_000_000_001) == "40,000,000,000,000,000,000,000.001"
+}
+
+test "any time or shortfall is printed as the model prints it" (time: Size, pixels: Size) {
+  expect seconds(time) == model_report.decimal(time, has_commas: false)
+  amount = i128(time) * pixels
+  expect pixel_seconds(amount) == model_report.decimal(amount, has_commas: true)
 }

@@ -1,0 +1,150 @@
+// The whole report, as the pixel model has it. Like the model, it calls none of the real code.
+import ./model
+import ./sky { Exposure, Rect, Survey }
+
+// Each of the model's pixels stands for a block of `wide` by `tall` real ones, and each of its
+// units of time for `millis`. So a small model can check large numbers and fractions.
+pub data Scale { wide: Int, tall: Int, millis: Int }
+
+fn Scale.pixels(self, count: Int) -> Int { count * @wide * @tall }
+pub fn Scale.seconds(self, time: Int) -> Text { decimal(time * @millis, has_commas: false) }
+
+fn Scale.shortfall(self, amount: Int) -> Text {
+  decimal(i128(@pixels(1)) * amount * @millis, has_commas: true)
+}
+
+pub fn report(
+  survey: Survey,
+  taken: [Exposure],
+  candidates: [Exposure],
+  limit: Int?,
+  most_patches: Int,
+  scale: Scale,
+) -> Text {
+  chosen = model.plan(survey, taken, candidates, limit).map(((index, _)) => candidates[index])
+  var sections: List<Text> = [
+    heading(survey, scale),
+    areas("Coverage so far", survey, taken, scale),
+    plan(survey, taken, chosen, limit, scale),
+  ]
+
+  if chosen.size > 0 {
+    sections.push(areas("Coverage after the plan", survey, taken + chosen, scale))
+  }
+
+  sections.push(patches(survey, taken + chosen, most_patches, scale))
+  sections.join("\n")
+}
+
+fn heading(survey: Survey, scale: Scale) -> Text {
+  sensors = counted(survey.camera.sensors.size, "sensor")
+  live = counted(scale.pixels(model.live_area(survey.camera)), "live pixel")
+  size = "{width(survey.target) * scale.wide} x {height(survey.target) * scale.tall}"
+  "Camera: {sensors}, {live}\nTarget: {size} pixels, to a depth of {scale.seconds(survey.depth)} s\n"
+}
+
+fn areas(title: Str, survey: Survey, exposures: [Exposure], scale: Scale) -> Text {
+  whole = width(survey.target) * height(survey.target)
+  var rows: List<List<Text>> = [["seconds", "pixels", "share"]]
+  for (total, area) in model.levels(survey, exposures) {
+    // The target is too small for a share to be near 0% or 100% without being it.
+    hundredths = (20_000 * area + whole) / (2 * whole)
+    share = "{hundredths / 100}.{hundredths / 10 % 10}{hundredths % 10}%"
+    var row: List<Text> = [scale.seconds(total), grouped(scale.pixels(area)), share]
+    if total < survey.depth { row.push("thin") }
+    rows.push(row)
+  }
+
+  rows.push(["all", grouped(scale.pixels(whole)), "100.00%"])
+  lacking = scale.shortfall(model.shortfall(survey, exposures))
+  "{title} ({counted(exposures.size, "exposure")})\n{table(rows)}  Shortfall: {lacking} pixel-seconds\n"
+}
+
+fn plan(survey: Survey, taken: [Exposure], chosen: [Exposure], limit: Int?, scale: Scale) -> Text {
+  var rows: List<List<Text>> = [["step", "dx", "dy", "seconds", "removes", "leaves"]]
+  var exposures = copy taken
+  for next in chosen {
+    rows.push([
+      "{rows.size}",
+      "{next.dx * scale.wide}",
+      "{next.dy * scale.tall}",
+      scale.seconds(next.duration),
+      scale.shortfall(model.gain(survey, exposures, next)),
+      scale.shortfall(model.shortfall(survey, exposures + [next])),
+    ])
+    exposures.push(next)
+  }
+
+  ending = if model.pixels(survey, exposures).all(pixel => pixel.total >= survey.depth) {
+    "The whole target reaches the depth."
+  } else if limit == chosen.size {
+    "The plan stops at the limit of {counted(chosen.size, "shift")}."
+  } else {
+    "No candidate removes any more of the shortfall."
+  }
+
+  time = scale.seconds(chosen.sum(next => Int(next.duration)))
+  listing = if chosen.is_empty() { "" } else { table(rows) }
+  "Plan ({counted(chosen.size, "further shift")}, {time} s)\n{listing}  {ending}\n"
+}
+
+fn patches(survey: Survey, exposures: [Exposure], most: Int, scale: Scale) -> Text {
+  found = model.patches(survey, exposures)
+  if found.is_empty() { return "No thin patches remain.\n" }
+
+  var rows: List<List<Text>> = [["x", "y", "width", "height", "seconds", "shortfall"]]
+  for patch in found.first_items(most) {
+    rows.push([
+      "{patch.x * scale.wide}",
+      "{patch.y * scale.tall}",
+      "{patch.width * scale.wide}",
+      "{patch.height * scale.tall}",
+      scale.seconds(patch.total),
+      scale.shortfall(patch.width * patch.height * (survey.depth - patch.total)),
+    ])
+  }
+
+  thin = scale.pixels(model.pixels(survey, exposures).count(pixel => pixel.total < survey.depth))
+  var text =
+    "Remaining thin patches ({counted(found.size, "rectangle")}, {counted(thin, "pixel")})\n"
+  if most > 0 { text.add(table(rows)) }
+  if found.size > most {
+    text.add("  {found.size - most} not shown. To list them all, add --patches {found.size}.\n")
+  }
+
+  text
+}
+
+fn width(rect: Rect) -> Int { rect.right - rect.left }
+fn height(rect: Rect) -> Int { rect.top - rect.bottom }
+
+fn table(rows: [List<Text>]) -> Text {
+  var text = ""
+  for row in rows {
+    for column, cell in row {
+      widest = rows.map(other => other.get(column)?.size else 0).max() else 0
+      text.add("  {cell.pad_start(widest)}")
+    }
+
+    text.add("\n")
+  }
+
+  text
+}
+
+fn counted(count: Int, noun: Str) -> Text {
+  if count == 1 { "1 {noun}" } else { "{grouped(count)} {noun}s" }
+}
+
+fn grouped(number: i128) -> Text {
+  if number < 1000 { "{number}" } else { "{grouped(number / 1000)},{three_digits(number)}" }
+}
+
+fn three_digits(number: i128) -> Text { "{number / 100 % 10}{number / 10 % 10}{number % 10}" }
+
+pub fn decimal(thousandths: i128, has_commas: Bool) -> Text {
+  whole = if has_commas { grouped(thousandths / 1000) } else { "{thousandths / 1000}" }
+  var fraction = three_digits(thousandths)
+  while fraction.ends_with("0") { _ = fraction.pop() }
+  if fraction.is_empty() { whole } else { "{whole}.{fraction}" }
+}

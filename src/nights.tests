@@ -1,0 +1,126 @@
+// Generated runs of the whole command, which are small enough for the pixel model.
+import ./model_report { Scale }
+import ./samples { Brief, Near, Side, SmallExposure, SmallRect, rect, small_exposures }
+import ./sky { Camera, Rect, Survey }
+
+// The sensors stand in a row, and may touch.
+pub type Gap = Int where 0 <= it <= 1
+pub data Sensor { gap: Gap, y: Near, width: Side, height: Side }
+
+// A defect's numbers wrap around, so that it's always on a sensor.
+pub data Defect { sensor: u8, x: u8, y: u8, width: u8, height: u8, is_column: Bool }
+
+pub table Zoom | wide: Int  | tall: Int {
+  actual       | 1          | 1
+  stretched    | 1          | 1_001
+  huge         | 49_999_991 | 50_000_000
+}
+
+pub table Unit | millis: Int {
+  second       | 1000
+  shortest     | 1
+  fraction     | 20_250
+  long         | 1_666_666_666
+}
+
+pub type Few<T> = List<T> where it.size <= 5
+pub type Count = Int where 0 <= it <= 8
+
+pub data Night {
+  sensors: [Sensor; 3],
+  sensor_count: Brief,
+  defects: Few<Defect>,
+  target: SmallRect,
+  depth: Side,
+  taken: Few<SmallExposure>,
+  offered: [SmallExposure?; 5],
+  limit: Count?,
+  most_patches: Count?,
+  zoom: Zoom,
+  unit: Unit,
+}
+
+fn Night.scale(self) -> Scale {
+  Scale { wide: @zoom.wide, tall: @zoom.tall, millis: @unit.millis }
+}
+
+fn Night.candidates(self) -> List<SmallExposure> { @offered.filter_map(shot => shot) }
+
+fn Night.sensor_rects(self) -> List<Rect> {
+  var rects = List<Rect>(), x = -3
+  for sensor in @sensors[..@sensor_count] {
+    rects.push(rect(x + sensor.gap, sensor.y, sensor.width, sensor.height))
+    x += sensor.gap + sensor.width
+  }
+
+  rects
+}
+
+// The index of a defect's sensor, and where it is from that sensor's corner.
+fn Night.place(self, defect: Defect) -> (Int, Rect) {
+  index = Int(defect.sensor) % @sensor_count
+  sensor = @sensors[index]
+  x = Int(defect.x) % sensor.width
+  if defect.is_column { return (index, rect(x, 0, 1, sensor.height)) }
+
+  y = Int(defect.y) % sensor.height
+  width = 1 + Int(defect.width) % (sensor.width - x)
+  (index, rect(x, y, width, 1 + Int(defect.height) % (sensor.height - y)))
+}
+
+pub fn Night.report(self) -> Text {
+  sensors = @sensor_rects()
+  defects = @defects.map(defect => {
+    (index, own) = @place(defect)
+    rect(
+      sensors[index].left + own.left,
+      sensors[index].bottom + own.bottom,
+      own.right - own.left,
+      own.top - own.bottom,
+    )
+  })
+
+  model_report.report(
+    Survey { camera: Camera { sensors, defects }, target: @target.rect(), depth: @depth },
+    small_exposures(@taken),
+    small_exposures(@candidates()),
+    @limit,
+    @most_patches else 20,
+    @scale(),
+  )
+}
+
+pub fn Night.options(self) -> Text {
+  var text = ""
+  if @limit is some(limit) { text.add(" --max-shifts {limit}") }
+  if @most_patches is some(most) { text.add(" --patches {most}") }
+  text
+}
+
+pub fn Night.input(self) -> Text {
+  var text = "target {@rect_words(@target.rect())}\ndepth {@scale().seconds(@depth)}\n"
+  for index, sensor in @sensor_rects() { text.add("sensor S{index} {@rect_words(sensor)}\n") }
+  for defect in @defects {
+    (index, own) = @place(defect)
+    text.add(
+      if defect.is_column and @zoom.wide == 1 {
+        "column S{index} {own.left}\n"
+      } else {
+        "dead S{index} {@rect_words(own)}\n"
+      }
+    )
+  }
+
+  for shot in @taken { text.add("taken {@exposure_words(shot)}\n") }
+  for shot in @candidates() { text.add("candidate {@exposure_words(shot)}\n") }
+  text
+}
+
+fn Night.rect_words(self, area: Rect) -> Text {
+  size = "{(area.right - area.left) * @zoom.wide} {(area.top - area.bottom) * @zoom.tall}"
+  "{area.left * @zoom.wide} {area.bottom * @zoom.tall} {size}"
+}
+
+fn Night.exposure_words(self, shot: SmallExposure) -> Text {
+  "{shot.dx * @zoom.wide} {shot.dy * @zoom.tall} {@scale().seconds(shot.duration)}"
+}
