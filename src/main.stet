@@ -2,6 +2,7 @@
 import cli
 import io
 import system
+import ./areas { Areas }
 import ./coverage { Coverage }
 import ./input { Draft, Input, Mistake }
 import ./planner
@@ -51,12 +52,15 @@ fn run(given: Input, options: Options) -> Text {
   claim terminates
 
   var coverage = Coverage(given.survey, given.taken)
-  var sections: List<Text> = [report.heading(coverage), report.areas("Coverage so far", coverage)]
+  var sections: List<Text> = [
+    report.heading(coverage),
+    report.area_table("Coverage so far", Areas(coverage)),
+  ]
 
   steps = planner.plan(edit coverage, given.candidates, options.max_shifts)
   sections.push(report.plan(steps, shortfall.remaining(coverage), options.max_shifts))
   if not steps.is_empty() {
-    sections.push(report.areas("Coverage after the plan", coverage))
+    sections.push(report.area_table("Coverage after the plan", Areas(coverage)))
   }
 
   sections.push(report.thin_patches(coverage, options.patches))

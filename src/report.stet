@@ -1,10 +1,9 @@
 // Puts the results into words and tables.
 import unicode
+import ./areas { Areas, Share }
 import ./coverage { Coverage }
-import ./levels
 import ./patches
 import ./planner { Step }
-import ./shortfall
 import ./sky { Seconds }
 
 pub fn heading(coverage: Coverage) -> Text {
@@ -16,21 +15,17 @@ pub fn heading(coverage: Coverage) -> Text {
 }
 
 // The area at each total exposure, and the shortfall.
-pub fn areas(title: Str, coverage: Coverage) -> Text {
-  whole = coverage.survey.target.area()
-  found = levels.levels(coverage)
+pub fn area_table(title: Str, found: Areas) -> Text {
   var rows: List<List<Text>> = [["seconds", "pixels", "share"]]
-  for level in found {
-    var row: List<Text> = [seconds(level.total), level.area.with_commas(), share(level.area, whole)]
-    if level.total < coverage.survey.depth { row.push("thin") }
-    rows.push(row)
+  for row in found.rows {
+    var cells: List<Text> = [seconds(row.total), row.area.with_commas(), percent(row.share)]
+    if row.is_thin { cells.push("thin") }
+    rows.push(cells)
   }
 
-  sum = found.sum(level => level.area)
-  rows.push(["all", sum.with_commas(), share(sum, whole)])
-  count = coverage.exposures.size.with_noun("exposure")
-  lacking = pixel_seconds(shortfall.remaining(coverage))
-  "{title} ({count})\n{table(rows)}  Shortfall: {lacking} pixel-seconds\n"
+  rows.push(["all", found.area.with_commas(), percent(found.share)])
+  count = found.exposure_count.with_noun("exposure")
+  "{title} ({count})\n{table(rows)}  Shortfall: {pixel_seconds(found.shortfall)} pixel-seconds\n"
 }
 
 // `left_over` is the shortfall after the last step.
@@ -107,11 +102,10 @@ fn pixel_seconds(pixel_millis: i128) -> Text {
   "{whole}.{Int(pixel_millis % 1000).zero_pad(3)}".without_trailing_zeros()
 }
 
-// Rounding never makes a few pixels look like none, or nearly all of them look like all.
-fn share(part: Int, whole: Int) -> Text {
-  hundredths =
-    Int((i128(part) * 10_000).div_round(whole, :half_up) else panic("a target has pixels"))
-  if hundredths == 0 and part > 0 { return "<0.01%" }
-  if hundredths == 10_000 and part < whole { return ">99.99%" }
-  "{hundredths / 100}.{(hundredths % 100).zero_pad(2)}%"
+fn percent(share: Share) -> Text {
+  match share {
+    :nearly_none => "<0.01%"
+    :hundredths(count) => "{count / 100}.{(count % 100).zero_pad(2)}%"
+    :nearly_all => ">99.99%"
+  }
 }

@@ -5,11 +5,12 @@ test "times have no needless zeros" {
     == ["0", "0.001", "90.5", "600"]
 }
 
-test "shares are rounded, but never to nothing or to everything" {
-  expect [share(1, 3), share(2, 3), share(1, 20), share(7, 7)]
-    == ["33.33%", "66.67%", "5.00%", "100.00%"]
-  expect share(1, 4_000_000_000_000_000_000) == "<0.01%"
-  expect share(999_999, 1_000_000) == ">99.99%"
+test percent {
+  :hundredths(3333)   => "33.33%"
+  :hundredths(500)    => "5.00%"
+  :hundredths(10_000) => "100.00%"
+  :nearly_none        => "<0.01%"
+  :nearly_all         => ">99.99%"
 }
 
 test "a shortfall is printed exactly" {
