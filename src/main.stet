@@ -5,9 +5,8 @@ import system
 import ./areas { Areas }
 import ./coverage { Coverage }
 import ./input { Draft, Input, Mistake }
-import ./planner
 import ./report
-import ./shortfall
+import ./schedule
 
 // Adds up a mosaic camera's exposures over a target, and plans shifts that fill the thin parts.
 // It reads the files in order, or else standard input. Their lines are:
@@ -57,9 +56,9 @@ fn run(given: Input, options: Options) -> Text {
     report.area_table("Coverage so far", Areas(coverage)),
   ]
 
-  steps = planner.plan(edit coverage, given.candidates, options.max_shifts)
-  sections.push(report.plan(steps, shortfall.remaining(coverage), options.max_shifts))
-  if not steps.is_empty() {
+  plan = schedule.make(edit coverage, given.candidates, options.max_shifts)
+  sections.push(report.plan(plan))
+  if not plan.rows.is_empty() {
     sections.push(report.area_table("Coverage after the plan", Areas(coverage)))
   }
 

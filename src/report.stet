@@ -3,7 +3,7 @@ import unicode
 import ./areas { Areas, Share }
 import ./coverage { Coverage }
 import ./patches
-import ./planner { Step }
+import ./schedule { Schedule }
 import ./sky { Seconds }
 
 pub fn heading(coverage: Coverage) -> Text {
@@ -28,34 +28,29 @@ pub fn area_table(title: Str, found: Areas) -> Text {
   "{title} ({count})\n{table(rows)}  Shortfall: {pixel_seconds(found.shortfall)} pixel-seconds\n"
 }
 
-// `left_over` is the shortfall after the last step.
-pub fn plan(steps: [Step], left_over: i128, limit: Size?) -> Text {
+pub fn plan(schedule: Schedule) -> Text {
   var rows: List<List<Text>> = [["step", "dx", "dy", "seconds", "removes", "leaves"]]
-  var lacking = left_over + steps.sum(step => step.gain)
-  for index, step in steps {
-    lacking -= step.gain
-    shift = step.exposure
+  for index, row in schedule.rows {
+    shift = row.step.exposure
     rows.push([
       "{index + 1}",
       "{shift.dx}",
       "{shift.dy}",
       seconds(shift.duration),
-      pixel_seconds(step.gain),
-      pixel_seconds(lacking),
+      pixel_seconds(row.step.gain),
+      pixel_seconds(row.leaves),
     ])
   }
 
-  ending = if left_over == 0 {
-    "The whole target reaches the depth."
-  } else if limit == steps.size {
-    "The plan stops at the limit of {steps.size.with_noun("shift")}."
-  } else {
-    "No candidate removes any more of the shortfall."
+  count = schedule.rows.size
+  ending = match schedule.ending {
+    :deep_enough => "The whole target reaches the depth."
+    :at_limit => "The plan stops at the limit of {count.with_noun("shift")}."
+    :nothing_helps => "No candidate removes any more of the shortfall."
   }
 
-  time = seconds(steps.sum(step => Int(step.exposure.duration)))
-  listing = if steps.is_empty() { "" } else { table(rows) }
-  "Plan ({steps.size.with_noun("further shift")}, {time} s)\n{listing}  {ending}\n"
+  listing = if count == 0 { "" } else { table(rows) }
+  "Plan ({count.with_noun("further shift")}, {seconds(schedule.time)} s)\n{listing}  {ending}\n"
 }
 
 // Lists the worst patches, up to `most` of them, and says how many it left out.

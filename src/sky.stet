@@ -86,6 +86,12 @@ pub spec fn Survey.area_with(self, exposures: [Exposure], total: Int) -> Int {
     )
 }
 
+pub spec fn Survey.is_deep_enough(self, exposures: [Exposure]) -> Bool {
+  every x in @target.left..@target.right {
+    every y in @target.bottom..@target.top { @total_at(exposures, x, y) >= @depth }
+  }
+}
+
 // How many of the target's pixels are below the depth.
 pub spec fn Survey.thin_area(self, exposures: [Exposure]) -> Int {
   range_list(@target.left, @target.right).sum(x => @thin_in_column(exposures, x))

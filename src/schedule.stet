@@ -1,0 +1,103 @@
+// Works out everything that's said about a plan, so that the report only has to print it.
+import ./coverage { Coverage }
+import ./planner { Step }
+import ./shortfall
+import ./sky { Exposure, Survey }
+
+// `leaves` is the shortfall after the step.
+pub data Row { step: Step, leaves: i128 }
+
+pub type Ending = deep_enough | at_limit | nothing_helps
+
+pub data Schedule { rows: List<Row>, time: Int, ending: Ending }
+
+pub spec fn Schedule.exposures(self) -> List<Exposure> { @rows.map(row => row.step.exposure) }
+
+pub spec fn Schedule.describes(
+  self,
+  survey: Survey,
+  taken: [Exposure],
+  candidates: [Exposure],
+  limit: Size?,
+) -> Bool {
+  all = taken + @exposures()
+  (every k in 0..@rows.size {
+    planner.is_best(survey, all[..taken.size + k], candidates, @rows[k].step)
+      and @rows[k].leaves == survey.shortfall(all[..taken.size + k + 1])
+  })
+    and @time == @exposures().sum(exposure => exposure.duration)
+    and (if limit is some(most) { @rows.size <= most })
+    and match @ending {
+      :deep_enough => survey.is_deep_enough(all)
+      :at_limit => not survey.is_deep_enough(all) and limit == @rows.size
+      :nothing_helps => {
+        not survey.is_deep_enough(all)
+          and limit != @rows.size
+          and planner.none_helps(survey, all, candidates)
+      }
+    }
+}
+
+// Makes the plan, and adds its exposures to the coverage.
+pub fn make(edit coverage: Coverage, candidates: [Exposure], limit: Size?) -> Schedule {
+  claim result.describes(coverage.survey, old coverage.exposures, candidates, limit)
+  claim coverage.survey == old coverage.survey
+  claim coverage.exposures == old coverage.exposures + result.exposures()
+
+  spec taken = coverage.exposures
+  var lacking = shortfall.remaining(coverage), rows = List<Row>()
+  steps = planner.plan(edit coverage, candidates, limit)
+  for k, step in steps {
+    invariant rows.map(row => row.step) == steps[..k]
+    invariant lacking == coverage.survey.shortfall(coverage.exposures[..taken.size + k])
+    invariant every j in 0..k {
+      rows[j].leaves == coverage.survey.shortfall(coverage.exposures[..taken.size + j + 1])
+    }
+
+    prove coverage.exposures[..taken.size + k + 1]
+      == coverage.exposures[..taken.size + k] + [step.exposure]
+    lacking -= step.gain
+    rows.push(Row { step, leaves: lacking })
+  }
+
+  prove rows.map(row => row.step.exposure) == steps.map(step => step.exposure)
+  proof no_shortfall_is_deep_enough(coverage.survey, coverage.exposures)
+  ending: Ending = if lacking == 0 {
+    :deep_enough
+  } else if limit == steps.size {
+    :at_limit
+  } else {
+    :nothing_helps
+  }
+
+  Schedule { rows, time: steps.sum(step => Int(step.exposure.duration)), ending }
+}
+
+proof fn no_shortfall_is_deep_enough(survey: Survey, exposures: [Exposure]) {
+  claim (survey.shortfall(exposures) == 0) == survey.is_deep_enough(exposures)
+
+  target = survey.target
+  prove every x in target.left..target.right {
+    survey.column_shortfall(exposures, x) >= 0
+      and (survey.column_shortfall(exposures, x) == 0)
+        == every y in target.bottom..target.top { survey.total_at(exposures, x, y) >= survey.depth }
+  } by {
+    zero_sum(
+      target.bottom,
+      target.top,
+      y => max(survey.depth - survey.total_at(exposures, x, y), 0),
+    )
+  }
+
+  zero_sum(target.left, target.right, x => survey.column_shortfall(exposures, x))
+}
+
+// Terms that aren't negative add up to 0 just if they all are 0.
+proof fn zero_sum(from: Int, to: Int, term: fn(Int) -> Int) {
+  require every at in from..to { term(at) >= 0 }
+  claim range_list(from, to).sum(term) >= 0
+  claim (range_list(from, to).sum(term) == 0) == every at in from..to { term(at) == 0 }
+  decreases max(to - from, 0)
+
+  if from < to { zero_sum(from, to - 1, term) }
+}
