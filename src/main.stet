@@ -2,11 +2,9 @@
 import cli
 import io
 import system
-import ./areas { Areas }
-import ./coverage { Coverage }
 import ./input { Draft, Input, Mistake }
 import ./report
-import ./schedule
+import ./results { Results }
 
 // Adds up a mosaic camera's exposures over a target, and plans shifts that fill the thin parts.
 // It reads the files in order, or else standard input. Their lines are:
@@ -50,21 +48,7 @@ fn read_input(files: [cli.FileOrDash]) -> Input {
 fn run(given: Input, options: Options) -> Text {
   claim terminates
 
-  var coverage = Coverage(given.survey, given.taken)
-  var sections: List<Text> = [
-    report.heading(coverage),
-    report.area_table("Coverage so far", Areas(coverage)),
-  ]
-
-  plan = schedule.make(edit coverage, given.candidates, options.max_shifts)
-  sections.push(report.plan(plan))
-  if not plan.rows.is_empty() {
-    sections.push(report.area_table("Coverage after the plan", Areas(coverage)))
-  }
-
-  sections.push(report.thin_patches(coverage, options.patches))
-
-  sections.join("\n")
+  report.render(Results(given, options.max_shifts), options.patches)
 }
 
 fn main() -> u8 {

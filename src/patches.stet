@@ -46,29 +46,31 @@ pub spec fn is_in_order(first: Patch, second: Patch, depth: Millis) -> Bool {
   }
 }
 
+pub spec fn are_thin_patches(patches: [Patch], survey: Survey, exposures: [Exposure]) -> Bool {
+  lists_thin_pixels(patches, survey, exposures)
+    and (every j in 0..patches.size {
+      every i in 0..j { is_in_order(patches[i], patches[j], survey.depth) }
+    })
+    // A patch's shortfall is what its own pixels lack.
+    and (every patch in patches {
+      patch.shortfall(survey.depth) == Survey { ..survey, target: patch.rect }.shortfall(exposures)
+    })
+    // Between them, the patches have all of the thin area and all of the shortfall.
+    and patches.sum(patch => patch.rect.area()) == survey.thin_area(exposures)
+    and patches.sum(patch => patch.shortfall(survey.depth)) == survey.shortfall(exposures)
+}
+
 pub fn thin_patches(coverage: Coverage) -> List<Patch> {
-  claim lists_thin_pixels(result, coverage.survey, coverage.exposures)
+  claim are_thin_patches(result, coverage.survey, coverage.exposures) by {
+    prove every patch in result {
+      patch.shortfall(coverage.survey.depth)
+        == Survey { ..coverage.survey, target: patch.rect }.shortfall(coverage.exposures)
+    } by {
+      shortfall_is_its_pixels(result, coverage.survey, coverage.exposures, patch)
+    }
 
-  // A patch's shortfall is what its own pixels lack.
-  claim every patch in result {
-    patch.shortfall(coverage.survey.depth)
-      == Survey { ..coverage.survey, target: patch.rect }.shortfall(coverage.exposures)
-  } by {
-    shortfall_is_its_pixels(result, coverage.survey, coverage.exposures, patch)
-  }
-
-  // Between them, the patches have all of the thin area and all of the shortfall.
-  claim result.sum(patch => patch.rect.area()) == coverage.survey.thin_area(coverage.exposures) by {
     areas_add_up(result, coverage.survey, coverage.exposures)
-  }
-
-  claim result.sum(patch => patch.shortfall(coverage.survey.depth))
-      == coverage.survey.shortfall(coverage.exposures) by {
     shortfalls_add_up(result, coverage.survey, coverage.exposures)
-  }
-
-  claim every j in 0..result.size {
-    every i in 0..j { is_in_order(result[i], result[j], coverage.survey.depth) }
   }
 
   survey = coverage.survey

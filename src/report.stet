@@ -1,21 +1,31 @@
 // Puts the results into words and tables.
 import unicode
 import ./areas { Areas, Share }
-import ./coverage { Coverage }
-import ./patches
+import ./results { Results }
 import ./schedule { Schedule }
 import ./sky { Seconds }
 
-pub fn heading(coverage: Coverage) -> Text {
-  survey = coverage.survey
+pub fn render(results: Results, most_patches: Size) -> Text {
+  var sections: List<Text> = [
+    heading(results),
+    area_table("Coverage so far", results.before),
+    plan(results.plan),
+  ]
+  if results.after is some(after) { sections.push(area_table("Coverage after the plan", after)) }
+  sections.push(thin_patches(results, most_patches))
+  sections.join("\n")
+}
+
+fn heading(results: Results) -> Text {
+  survey = results.survey
   sensors = survey.camera.sensors.size.with_noun("sensor")
-  live = coverage.mask.live_area().with_noun("live pixel")
+  live = results.live_area.with_noun("live pixel")
   size = "{survey.target.width()} x {survey.target.height()}"
   "Camera: {sensors}, {live}\nTarget: {size} pixels, to a depth of {seconds(survey.depth)} s\n"
 }
 
 // The area at each total exposure, and the shortfall.
-pub fn area_table(title: Str, found: Areas) -> Text {
+fn area_table(title: Str, found: Areas) -> Text {
   var rows: List<List<Text>> = [["seconds", "pixels", "share"]]
   for row in found.rows {
     var cells: List<Text> = [seconds(row.total), row.area.with_commas(), percent(row.share)]
@@ -28,7 +38,7 @@ pub fn area_table(title: Str, found: Areas) -> Text {
   "{title} ({count})\n{table(rows)}  Shortfall: {pixel_seconds(found.shortfall)} pixel-seconds\n"
 }
 
-pub fn plan(schedule: Schedule) -> Text {
+fn plan(schedule: Schedule) -> Text {
   var rows: List<List<Text>> = [["step", "dx", "dy", "seconds", "removes", "leaves"]]
   for index, row in schedule.rows {
     shift = row.step.exposure
@@ -54,14 +64,14 @@ pub fn plan(schedule: Schedule) -> Text {
 }
 
 // Lists the worst patches, up to `most` of them, and says how many it left out.
-pub fn thin_patches(coverage: Coverage, most: Size) -> Text {
-  found = patches.thin_patches(coverage)
+fn thin_patches(results: Results, most: Size) -> Text {
+  found = results.patches
   if found.is_empty() { return "No thin patches remain.\n" }
 
   var rows: List<List<Text>> = [["x", "y", "width", "height", "seconds", "shortfall"]]
   for patch in found.first_items(most) {
     rect = patch.rect
-    lacking = pixel_seconds(patch.shortfall(coverage.survey.depth))
+    lacking = pixel_seconds(patch.shortfall(results.survey.depth))
     rows.push([
       "{rect.left}",
       "{rect.bottom}",
@@ -72,9 +82,8 @@ pub fn thin_patches(coverage: Coverage, most: Size) -> Text {
     ])
   }
 
-  area = found.sum(patch => patch.rect.area())
-  var text =
-    "Remaining thin patches ({found.size.with_noun("rectangle")}, {area.with_noun("pixel")})\n"
+  area = results.thin_area.with_noun("pixel")
+  var text = "Remaining thin patches ({found.size.with_noun("rectangle")}, {area})\n"
   if most > 0 { text.add(table(rows)) }
   if found.size > most {
     text.add(

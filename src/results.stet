@@ -1,0 +1,44 @@
+// Runs the stages in turn. Its claim ties each number in the report to the input.
+import ./areas { Areas }
+import ./coverage { Coverage }
+import ./input { Input }
+import ./patches { Patch }
+import ./schedule { Schedule }
+import ./sky { Survey }
+
+// `after` is none if the plan is empty. The patches are those that remain after the plan.
+pub data Results {
+  survey: Survey,
+  live_area: Int,
+  before: Areas,
+  plan: Schedule,
+  after: Areas?,
+  patches: List<Patch>,
+  thin_area: Int,
+}
+
+pub spec fn Results.describes(self, given: Input, limit: Size?) -> Bool {
+  all = given.taken + @plan.exposures()
+  @survey == given.survey
+    and @live_area == given.survey.camera.live_area()
+    and @before.describes(given.survey, given.taken)
+    and @plan.describes(given.survey, given.taken, given.candidates, limit)
+    and (@after is none) == @plan.rows.is_empty()
+    and (if @after is some(after) { after.describes(given.survey, all) })
+    and patches.are_thin_patches(@patches, given.survey, all)
+    and @thin_area == given.survey.thin_area(all)
+}
+
+pub fn Results.new(given: Input, limit: Size?) -> Results {
+  claim terminates
+  claim result.describes(given, limit)
+
+  var coverage = Coverage(given.survey, given.taken)
+  live_area = coverage.mask.live_area()
+  before = Areas(coverage)
+  plan = schedule.make(edit coverage, given.candidates, limit)
+  after: Areas? = if plan.rows.is_empty() { none } else { Areas(coverage) }
+  found = patches.thin_patches(coverage)
+  thin_area = found.sum(patch => patch.rect.area())
+  Results { survey: given.survey, live_area, before, plan, after, patches: found, thin_area }
+}
