@@ -52,6 +52,10 @@ fn run(given: Input, options: Options) -> Text {
 }
 
 fn main() -> u8 {
+  // A mistake is never turned into a plan.
+  claim before run(_, _) { Draft.add_line never failed }
+  claim if Draft.add_line failed _ { result == 1 and io.with_stdout never called }
+
   options = cli.read<Options>("mosaic") catch e { return cli.report(e) }
   given = read_input(options.files) catch e {
     return match e {
