@@ -104,6 +104,19 @@ test "patches that aren't shown are counted" with scenarios {
   })
 }
 
+test "20 patches are listed unless more are asked for" with scenarios {
+  columns = List.filled_by(21, index => "column A {2 * index}\n").join("")
+  with_tool(() => {
+    expect run_command(
+      "",
+      input: "sensor A 0 0 42 1\n{columns}target 0 0 42 1\ndepth 1\ntaken 0 0 1",
+    ).stdout
+      .ends_with(
+        "38  0      1       1        0          1\n  1 not shown. To list them all, add --patches 21.\n"
+      )
+  })
+}
+
 test "a mistake is refused with its file and line" with scenarios {
   with_tool(() => {
     expect run_command("camera night night")
