@@ -132,8 +132,9 @@ pub fn sum_pairs<A, B>(
 
   var sum: i128 = 0, start = from, lower: Size = 0, upper: Size = 0
   while start < to {
-    invariant from <= start
     invariant 0 <= sum <= max_term * (start - from)
+
+    // The positions before `start` are done.
     invariant sum == range_list(from, start)
       .sum(position => term(under.at(position), over.at(position - shift)))
 
@@ -148,7 +149,6 @@ pub fn sum_pairs<A, B>(
       value,
       position => term(under.at(position), over.at(position - shift)),
     )
-    prove 0 <= value <= max_term
     prove 0 <= value * (end - start) <= max_term * (end - start)
     sum += value * (end - start)
     start = end

@@ -80,10 +80,6 @@ fn covered(rects: [Rect], x: Int) -> Line<Bool> {
 pub fn Mask.live_area(self) -> Int {
   claim result == @camera.live_area()
 
-  prove every x in -max_coordinate..max_coordinate {
-    live_count(@is_live.at(x)) == @camera.live_in_column(x)
-  }
-
   Int(@is_live.sum(-max_coordinate, max_coordinate, strip => live_in(strip)))
 }
 

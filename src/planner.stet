@@ -106,6 +106,7 @@ proof fn full_shift_gains_nothing(survey: Survey, before: [Exposure], next: Expo
       max(survey.depth - survey.total_at(before, x, y), 0)
         == max(survey.depth - survey.total_at(before + [next], x, y), 0)
     } by {
+      // A pixel that `next` would reach was reached by each earlier exposure at that shift.
       prove if survey.camera.is_live(x - next.dx, y - next.dy) {
         survey.total_at(before, x, y) >= time_at_shift(before, next)
       }

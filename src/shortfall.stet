@@ -12,6 +12,8 @@ pub fn remaining(coverage: Coverage) -> i128 {
   while left < survey.target.right {
     invariant survey.target.left <= left <= survey.target.right
       and index <= coverage.totals.index_at(left)
+
+    // The columns before `left` are done.
     invariant sum == range_list(survey.target.left, left)
       .sum(x => survey.column_shortfall(coverage.exposures, x))
 

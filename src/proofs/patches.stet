@@ -126,9 +126,6 @@ proof fn by_patch_or_pixel(patches: [Patch], weight: fn(Int) -> Int, target: Rec
     x => column_weight(before, weight, target, x),
     x => column_weight(patches, weight, target, x),
   )
-  prove value * rect.height() * (rect.right - rect.left) == value * rect.area()
-  prove patches.sum(patch => weight(patch.total) * patch.rect.area())
-    == before.sum(patch => weight(patch.total) * patch.rect.area()) + value * rect.area()
 }
 
 proof fn patches_are_within(patches: [Patch], survey: Survey, exposures: [Exposure]) {
