@@ -17,9 +17,24 @@ pub type Seconds = Decimal(3)
 pub data Rect { left: Coordinate, bottom: Coordinate, right: Coordinate, top: Coordinate }
   where left < right and bottom < top
 
-pub fn Rect.width(self) -> Int { @right - @left }
-pub fn Rect.height(self) -> Int { @top - @bottom }
-pub fn Rect.area(self) -> Int { @width() * @height() }
+// The code and the claims both use these three, so each is tied to the pixels that it counts.
+pub fn Rect.width(self) -> Int {
+  claim result == range_list(@left, @right).size
+
+  @right - @left
+}
+
+pub fn Rect.height(self) -> Int {
+  claim result == range_list(@bottom, @top).size
+
+  @top - @bottom
+}
+
+pub fn Rect.area(self) -> Int {
+  claim result == range_list(@left, @right).size * range_list(@bottom, @top).size
+
+  @width() * @height()
+}
 
 pub fn Rect.overlaps(self, other: Rect) -> Bool {
   // They overlap just if they share a pixel.
