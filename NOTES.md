@@ -15,16 +15,22 @@
 3. A dead pixel or a gap contributes nothing, even where two defects overlap.
 4. Each added shift is the candidate that removes the most remaining shortfall at that step.
 5. I'm never told to take an exposure that removes no shortfall, and the plan never stops short of
-   my limit while a candidate would still help.
+   my limit while a candidate would still help. It ends even if I give no limit.
 6. The thin patches are exactly the pixels that are still below the depth, each of them once.
-7. A mistake in my input is refused with its line, and never turned into a plan.
+7. A mistake in my input is refused with its line, and never turned into a plan. A good input is
+   accepted as I wrote it, with each defect on the sensor that I named.
+8. The report says that the whole target reaches the depth only if every pixel does.
 
 ## Other rules that a user would notice
 - Sensors may touch, but two that overlap or share a name are refused.
-- A defect has to lie within its sensor, and come after that sensor's line.
+- A defect has to lie within its sensor, and come after that sensor's line. Its offsets are limited
+  only by that sensor's size.
 - Only the first mistake in the input is reported, and no report is printed.
 - A pixel whose total equals the depth isn't thin.
 - A patch is a rectangle with one total, so a thin region of another shape is listed as several.
+  Each column is cut where its total changes, and equal pieces of neighboring columns are joined.
   Patches with equal shortfall are listed by x, and then by y.
 - Shares are rounded to 0.01%, but never to 0% or 100%. All other numbers are exact.
 - The coverage after the plan is left out if the plan is empty.
+- A plan that reaches the depth says so, even at its limit. Any other plan that reaches its limit
+  says that it stopped there, whether or not one more shift would have helped.

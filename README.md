@@ -84,19 +84,51 @@ on 8 sensors take 40 s.
 
 ## What's proved, and what's tested
 
-These are proved for every run that finishes, against the pixel-by-pixel definitions in
-src/sky.stet:
+These are proved against the pixel-by-pixel definitions in src/sky.stet and the format in
+src/format.stet. The claim on `Results.new` joins the stages, from the input that was read to the
+numbers that are printed.
+
+**The input**
+
+- Each good line is accepted, and adds just what it says. Each other line is refused. So is an input
+  with no sensor, target or depth.
+- A defect is placed where its line says, on the sensor that it names, and on no other.
+- Once a line is refused, no plan is made, no report is printed, and the exit code is 1.
+
+**The coverage**
 
 - The areas at all exposure totals add up exactly to the target's area, and each one is the number
   of target pixels with that total.
 - A pixel's total counts just the exposures that put a live pixel on it. Gaps and dead pixels give
   nothing, however many defects overlap.
-- Each added shift is the candidate that removes the most remaining shortfall at that step, and the
-  first such candidate if several tie. It removes some, and exactly the amount that the step gives.
-- The plan keeps to `--max-shifts`, and otherwise ends only when no candidate helps.
-- The full list of patches has each thin pixel once, with its total, and no other pixel.
+- The count of live pixels and each table's shortfall are exact. A row is marked thin just if its
+  total is below the depth. Shares are rounded to the nearest 0.01%, but never to 0% or 100%.
 
-Reading the options and the input, which includes placing each defect on its sensor, is only tested.
-So are printing the results, the count of live pixels, and the order and shortfalls of the patches.
-The tests compare each stage, and the printed tables, with a slow model that visits every pixel.
-Overflow is checked at run time wherever it isn't ruled out.
+**The plan**
+
+- Each added shift is the candidate that removes the most remaining shortfall at that step, and the
+  first such candidate if several tie. It removes some. What it removes, what it leaves and the
+  plan's time are exact.
+- The plan keeps to its limit, and otherwise ends only when no candidate helps. It says that the
+  whole target reaches the depth just if every pixel does. Its other two endings are true as well.
+- The plan ends, even with no limit, and so does all else between reading the input and printing.
+  It never adds an exposure at a shift that has already had the whole depth. It can still be long:
+  a candidate of 0.001 s is used a million times for a depth of 1,000 s, which takes 500 MB.
+
+**The patches**
+
+- The full list has each thin pixel once, with its total, and no other pixel.
+- Each patch's shortfall is what its own pixels lack, and together they have all of the thin area
+  and all of the shortfall. The worst come first, and ties go by x and then by y.
+
+**Where the proofs stop.** They say nothing about a run that overflows or runs out of memory, which
+stops with no report. Overflow is checked at run time wherever it isn't ruled out. These are only
+tested:
+
+- Reading the options, handing each line of each file to the reader, and the file, line and words
+  in a refusal. Generated inputs are split among files and standard input, both as they are and
+  with a bad line put in.
+- Turning the numbers into text, and cutting the list of patches at `--patches`. The whole printed
+  report is compared with that of a slow model, which visits every pixel and has its own printing.
+  So are the shapes of the patches. Each stage is compared with the model too.
+- The other exit codes, and a camera of real size.
