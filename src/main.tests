@@ -130,6 +130,15 @@ test "a mistake is refused with its file and line" with scenarios {
   })
 }
 
+test "a log whose lines end in CR isn't dropped as one comment" with scenarios {
+  with_tool(() => {
+    expect run_command("camera night -", input: "# Last night\rtaken 2 0 60\r") == CommandResult {
+      exit_code: 1,
+      stderr: "mosaic: -:1: there's a line break here that isn't LF or CR LF\n",
+    }
+  })
+}
+
 test "a missing file or an unknown option exits with 2" with scenarios {
   with_tool(() => {
     expect run_command("x")
