@@ -190,6 +190,41 @@ test "any good input gets its report, however it's split" (script: Script, deliv
   })
 }
 
+// Each way that Unicode has to end a line, and two that come from converting a file badly.
+table Break | text: Str {
+  lf        | "\n"
+  cr_lf     | "\r\n"
+  cr_cr_lf  | "\r\r\n"
+  lf_cr     | "\n\r"
+  cr        | "\r"
+  vertical  | "\u{b}"
+  form_feed | "\u{c}"
+  next_line | "\u{85}"
+  line      | "\u{2028}"
+  paragraph | "\u{2029}"
+}
+
+test "no line is silently lost, however the one before it ends" (script: Script, position: u8)
+    with scenarios {
+  written = script.written()
+  expected = run(written.input, Options { files: [], max_shifts: 2 })
+  before = Int(position) % written.lines.size
+  with_tool(() => {
+    for ending in Break.all {
+      lines = written.lines[..before]
+        + ["# A remark{ending.text}{written.lines[before]}"]
+        + written.lines[before + 1..]
+      outcome = run_command("-n 2", input: lines.join("\n"))
+      if ending.text.contains("\n") or outcome.exit_code == 0 {
+        expect outcome == CommandResult { stdout: expected }
+      } else {
+        expect outcome.exit_code == 1 and outcome.stdout == ""
+        expect outcome.stderr.starts_with("mosaic: -:{before + 1}: ")
+      }
+    }
+  })
+}
+
 test "the first bad line is refused with its own file and line" (
   script: Script,
   fault: Fault,
