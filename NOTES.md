@@ -25,6 +25,8 @@
 - Sensors may touch, but two that overlap or share a name are refused.
 - A defect has to lie within its sensor, and come after that sensor's line. Its offsets are limited
   only by that sensor's size.
+- A line ends with LF or CR LF. One with another line break inside it (CR, VT, FF, U+0085, U+2028 or
+  U+2029) is refused, even if that's in a comment.
 - Only the first mistake in the input is reported, and no report is printed.
 - A pixel whose total equals the depth isn't thin.
 - A patch is a rectangle with one total, so a thin region of another shape is listed as several.

@@ -2,6 +2,17 @@
 // functions are never run. They are what `Draft.add_line` is proved to do.
 part of input
 
+// Whether a line has none of Unicode's other line breaks, apart from white space at its ends.
+spec fn is_one_line(line: [u8]) -> Bool {
+  inner = line.trim()
+  not inner.contains("\r")
+    and not inner.contains("\u{b}")
+    and not inner.contains("\u{c}")
+    and not inner.contains("\u{85}")
+    and not inner.contains("\u{2028}")
+    and not inner.contains("\u{2029}")
+}
+
 // Whether a line with these words may follow the lines so far.
 spec fn Draft.allows(self, words: [Str]) -> Bool {
   match words {

@@ -51,9 +51,15 @@ pub fn Draft.new() -> Draft {
 pub fn Draft.add_line(edit self, line: [u8]) {
   // Each good line is accepted as written, and each other line is refused.
   claim succeeds
-    == (line.cut('#').0.utf8() is some(text) and (old self).allows(text.words().list()))
+    == (is_one_line(line)
+      and line.cut('#').0.utf8() is some(text)
+      and (old self).allows(text.words().list()))
   claim if succeeds {
     line.cut('#').0.utf8() is some(text) and @records(old self, text.words().list())
+  }
+
+  if has_line_break(line.trim()) {
+    fail Mistake { message: "there's a line break here that isn't LF or CR LF" }
   }
 
   (content, _) = line.cut('#')
@@ -102,6 +108,11 @@ pub fn Draft.finish(take self) -> Input {
   depth = @depth else fail missing(:depth)
   camera = Camera { sensors: @sensors.values(), defects: @defects }
   Input { survey: Survey { camera, target, depth }, taken: @taken, candidates: @candidates }
+}
+
+// An editor may show what follows one of these as a line of its own, but a comment would hide it.
+fn has_line_break(line: [u8]) -> Bool {
+  ["\r", "\u{b}", "\u{c}", "\u{85}", "\u{2028}", "\u{2029}"].any(mark => line.contains(mark))
 }
 
 fn missing(keyword: Keyword) -> Mistake {
