@@ -1,6 +1,6 @@
 #!/bin/sh
-# Runs inputs with many lines. Each takes under a second, and would take half a minute or more if
-# every line caused a sweep over all the earlier ones.
+# Runs an input with very many lines of each kind, and one with a long plan. Each takes a second at
+# most, and would pass its limit if every line caused a sweep over all the earlier ones.
 set -eu
 
 failed=0
@@ -22,5 +22,28 @@ check() {
 check 'different shifts' ' 2500 100,000,000 44.44%' '
   print "sensor A 0 0 12499 12499\ntarget 0 0 15000 15000\ndepth 1"
   for (i = 0; i < 2500; i++) print "taken", i, i, 1'
+
+check 'repeated shifts' ' 200000 64 64.00%' '
+  print "sensor A 0 0 9 9\ntarget 0 0 10 10\ndepth 1"
+  for (i = 0; i < 200000; i++) print "taken", i % 2, i % 2, 1'
+
+check 'sensors' 'Camera: 10,000 sensors, 1,000,000 live pixels' '
+  print "target 0 0 1 1\ndepth 1"
+  for (i = 0; i < 10000; i++) print "sensor S" i, i % 5 * 11, int(i / 5) * 11, 10, 10'
+
+check 'dead pixels' 'Camera: 1 sensor, 199,800,000 live pixels' '
+  print "sensor A 0 0 200000 1000\ntarget 0 0 1 1\ndepth 1"
+  for (i = 0; i < 200000; i++) print "dead A", i, i * 37 % 1000, 1, 1'
+
+check 'dead rows and columns' 'Camera: 1 sensor, 4,000,000 live pixels' '
+  print "sensor A 0 0 4000 4000\ntarget 0 0 1 1\ndepth 1"
+  for (i = 0; i < 4000; i += 2) print "dead A 0", i, "4000 1\ncolumn A", i'
+
+check 'candidates' ' 1 199999 0 1 1 0' '
+  print "sensor A 0 0 1 1\ntarget 199999 0 1 1\ndepth 1"
+  for (i = 0; i < 200000; i++) print "candidate", i, 0, 1'
+
+check 'steps' 'Plan (200,000 further shifts, 200 s)' '
+  print "sensor A 0 0 1 1\ntarget 0 0 1 1\ndepth 200\ncandidate 0 0 0.001"'
 
 exit $failed
