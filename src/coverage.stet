@@ -21,52 +21,87 @@ pub type Coverage {
 pub fn Coverage.new(survey: Survey, exposures: [Exposure]) -> Coverage {
   claim result.survey == survey and result.exposures == exposures
 
-  var coverage = Coverage {
-    survey,
-    exposures: [],
-    mask: Mask(survey.camera),
-    totals: line.constant(line.constant(0)),
-  }
-
-  for exposure in exposures { coverage.add(exposure) }
-
-  coverage
+  mask = Mask(survey.camera)
+  totals = add_up(survey, mask, exposures)
+  Coverage { survey, exposures, mask, totals }
 }
 
 pub fn Coverage.add(edit self, exposure: Exposure) {
   claim @survey == old @survey and @exposures == old @exposures + [exposure]
 
-  target = @survey.target
-  @totals = line.combine(
-    @totals,
-    @mask.is_live,
-    exposure.dx,
-    target.left,
-    target.right,
-    line.constant(0),
-    (strip, live_strip) => exposed(strip, live_strip, exposure, target),
-  )
+  @totals = exposed(@totals, @mask, exposure, @survey.target)
   @exposures.push(exposure)
 }
 
+// It goes by halves, since adding one exposure at a time would sweep all the earlier ones again.
+fn add_up(survey: Survey, mask: Mask, exposures: [Exposure]) -> Line<Line<Int>> {
+  proved require mask.camera == survey.camera
+  claim every x in survey.target.left..survey.target.right {
+    every y in survey.target.bottom..survey.target.top {
+      result.at(x).at(y) == survey.total_at(exposures, x, y)
+    }
+  }
+
+  decreases exposures.size
+
+  unexposed = line.constant(line.constant(0))
+  match exposures {
+    [] => unexposed
+    [only] => exposed(unexposed, mask, only, survey.target)
+    else => {
+      half = exposures.size / 2
+      earlier = add_up(survey, mask, exposures[..half])
+      later = add_up(survey, mask, exposures[half..])
+      added(earlier, later, 0, 0, survey.target, total => total)
+    }
+  }
+}
+
 fn exposed(
-  strip: Line<Int>,
-  live_strip: Line<Bool>,
+  totals: Line<Line<Int>>,
+  mask: Mask,
   exposure: Exposure,
   target: Rect,
-) -> Line<Int> {
-  claim every y in target.bottom..target.top {
-    result.at(y)
-      == strip.at(y) + (if live_strip.at(y - exposure.dy) { exposure.duration } else { 0 })
+) -> Line<Line<Int>> {
+  added(totals, mask.is_live, exposure.dx, exposure.dy, target, is_live => if is_live {
+    exposure.duration
+  } else {
+    0
+  })
+}
+
+// Shifts `over`, and adds the time that each of its pixels stands for to the total beneath it.
+fn added<T>(
+  totals: Line<Line<Int>>,
+  over: Line<Line<T>>,
+  dx: Int,
+  dy: Int,
+  target: Rect,
+  time: fn(T) -> Int,
+) -> Line<Line<Int>> {
+  claim every x in target.left..target.right {
+    every y in target.bottom..target.top {
+      result.at(x).at(y) == totals.at(x).at(y) + time(over.at(x - dx).at(y - dy))
+    }
   }
 
   line.combine(
-    strip,
-    live_strip,
-    exposure.dy,
-    target.bottom,
-    target.top,
-    0,
-    (total, is_live) => if is_live { total + exposure.duration } else { total },
+    totals,
+    over,
+    dx,
+    target.left,
+    target.right,
+    line.constant(0),
+    (strip, over_strip) => {
+      line.combine(
+        strip,
+        over_strip,
+        dy,
+        target.bottom,
+        target.top,
+        0,
+        (total, value) => total + time(value),
+      )
+    },
   )
 }
