@@ -1,5 +1,5 @@
 // Works out which of a camera's pixels record light.
-import ./line { Line }
+import ./line { Line, Run }
 import ./sky { Camera, Rect, max_coordinate }
 
 // Any pixel of the sky, less any shift, is inside `-reach..reach`.
@@ -11,70 +11,65 @@ pub type Mask { pub readonly camera: Camera, pub readonly is_live: Line<Line<Boo
     every y in -reach..reach { @is_live.at(x).at(y) == @camera.is_live(x, y) }
   }
 
-// Sweeps across the camera, starting a new strip at the side of each sensor or defect.
 pub fn Mask.new(take camera: Camera) -> Mask {
   claim result.camera == old camera
 
-  var strips = line.constant(line.constant(false)), left = -reach
-  while left < reach {
-    invariant strips.ends_at(-reach, left)
-
-    right = min(next_side(camera.sensors, left), next_side(camera.defects, left))
-    strips.extend(right, column(camera, left))
-    left = right
-  }
-
-  Mask { camera, is_live: strips }
+  sensors = covered(camera.sensors)
+  defects = covered(camera.defects)
+  is_live = overlay(sensors, defects, (is_sensor, is_dead) => is_sensor and not is_dead)
+  Mask { camera, is_live }
 }
 
-// The first left or right side that's beyond `x`.
-fn next_side(rects: [Rect], x: Int) -> Int {
-  proved require x < reach
-  claim x < result <= reach
-  claim every rect in rects {
-    not (x < rect.left < result) and not (x < rect.right < result)
-  }
-
-  var nearest = reach
-  for rect in rects {
-    if rect.left > x { nearest = min(nearest, rect.left) }
-    if rect.right > x { nearest = min(nearest, rect.right) }
-  }
-
-  nearest
-}
-
-fn column(camera: Camera, x: Int) -> Line<Bool> {
-  claim every y in -reach..reach { result.at(y) == camera.is_live(x, y) }
-
-  sensors = covered(camera.sensors, x)
-  defects = covered(camera.defects, x)
-  line.combine(
-    sensors,
-    defects,
-    0,
-    -reach,
-    reach,
-    false,
-    (is_sensor, is_dead) => is_sensor and not is_dead,
-  )
-}
-
-// Which pixels of a column are in at least one of the rectangles.
-fn covered(rects: [Rect], x: Int) -> Line<Bool> {
-  claim every y in -reach..reach {
-    result.at(y) == any rect in rects { rect.has(x, y) }
-  }
-
-  var union = line.constant(false)
-  for rect in rects {
-    if rect.left <= x < rect.right {
-      span = line.span(rect.bottom, rect.top)
-      union = line.combine(union, span, 0, -reach, reach, false, (a, b) => a or b)
+// Which pixels are in at least one of the rectangles. It joins them by halves, since adding one at
+// a time would sweep all the earlier ones again.
+fn covered(rects: [Rect]) -> Line<Line<Bool>> {
+  claim every x in -reach..reach {
+    every y in -reach..reach {
+      result.at(x).at(y) == any rect in rects { rect.has(x, y) }
     }
   }
 
-  union
+  decreases rects.size
+
+  match rects {
+    [] => line.constant(line.constant(false))
+    [only] => pixels_of(only)
+    else => {
+      half = rects.size / 2
+      overlay(covered(rects[..half]), covered(rects[half..]), (a, b) => a or b)
+    }
+  }
+}
+
+fn pixels_of(rect: Rect) -> Line<Line<Bool>> {
+  outside = line.constant(false)
+  inside = line.span(rect.bottom, rect.top)
+  Line {
+    runs: [Run { end: rect.left, value: outside }, Run { end: rect.right, value: inside }],
+    rest: outside,
+  }
+}
+
+fn overlay(
+  under: Line<Line<Bool>>,
+  over: Line<Line<Bool>>,
+  join: fn(Bool, Bool) -> Bool,
+) -> Line<Line<Bool>> {
+  claim every x in -reach..reach {
+    every y in -reach..reach {
+      result.at(x).at(y) == join(under.at(x).at(y), over.at(x).at(y))
+    }
+  }
+
+  line.combine(
+    under,
+    over,
+    0,
+    -reach,
+    reach,
+    line.constant(false),
+    (a, b) => line.combine(a, b, 0, -reach, reach, false, join),
+  )
 }
 
 pub fn Mask.live_area(self) -> Int {
