@@ -48,13 +48,36 @@ fn read_input(files: [cli.FileOrDash]) -> Input {
 fn run(given: Input, options: Options) -> Text {
   claim terminates
 
+  // The report is made from this input's results, under the user's limits.
+  claim before report.render(results, most_patches) {
+    results.describes(given, options.max_shifts) and most_patches == options.patches
+  }
+
+  claim report.render returned result
+
   report.render(Results(given, options.max_shifts), options.patches)
 }
 
 fn main() -> u8 {
   // A mistake is never turned into a plan.
   claim before run(_, _) { Draft.add_line never failed }
-  claim if Draft.add_line failed _ { result == 1 and io.with_stdout never called }
+  claim if Draft.add_line failed _ or Draft.finish failed _ {
+    result == 1 and io.with_stdout never called
+  }
+
+  // Nor is what's left of an input when one of its files can't be read.
+  claim before run(_, _) {
+    io.reader_or_stdin never failed and io.Reader.each_line never failed
+  }
+
+  // What's planned for is the input that was read, and once it's read there is a plan.
+  claim before run(planned, _) { Draft.finish returned planned }
+  claim (Draft.finish returned _) == (run called)
+
+  // After that, exit code 0 means that the output wasn't lost.
+  claim if run called {
+    result == if io.with_stdout returned _ { 0 } else { 3 }
+  }
 
   options = cli.read<Options>("mosaic") catch e { return cli.report(e) }
   given = read_input(options.files) catch e {

@@ -148,6 +148,13 @@ test "a missing file or an unknown option exits with 2" with scenarios {
   })
 }
 
+test "a file that can't be read gives no report, even if the others are enough" with scenarios {
+  with_tool(() => {
+    outcome = run_command(each("camera night x", "x camera night", "camera . night"))
+    expect outcome.exit_code == 2 and outcome.stdout == ""
+  })
+}
+
 test "a reader that goes away ends the command with 141" with scenarios {
   with_tool(() => {
     process = start_command("camera night")
