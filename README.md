@@ -50,7 +50,8 @@ pixels lack. A step's `removes` and `leaves` are shortfalls, in pixel-seconds.
 - `-p N` or `--patches N` lists the N patches with the most shortfall. The default is 20.
 
 It exits with 0 if it printed a report, even one with thin patches, 1 for a mistake in the input, 2
-for a wrong option or a file that it can't read, and 3 if output was lost.
+for a wrong option or a file that it can't read, and 3 if output was lost. If its reader goes away,
+as `| head` does, it ends quietly with 141.
 
 ## The input
 
@@ -79,21 +80,24 @@ cores, with 400 candidates:
 | 60 | 6,600 | 5 + 19 | 6 s | 200 MB |
 | 192 | 10,560 | 20 + 22 | 60 s | 1.3 GB |
 
-Adding up takes time in proportion to the square of the number of different shifts, so 1,000 of them
-on 8 sensors take 40 s.
+Adding up what was taken needs time and memory in proportion to the square of the number of
+different shifts, so 1,000 of them on 8 sensors take 0.5 s and 300 MB. Each step of the plan then
+sweeps all of that again.
 
 ## What's proved, and what's tested
 
 These are proved against the pixel-by-pixel definitions in src/sky.stet and the format in
-src/format.stet. The claim on `Results.new` joins the stages, from the input that was read to the
-numbers that are printed.
+src/format.stet. The claims on `Results.new`, `run` and `main` join the stages, from the input that
+was read to the numbers that are handed over for printing.
 
 **The input**
 
 - Each good line is accepted, and adds just what it says. Each other line is refused. So is an input
   with no sensor, target or depth.
 - A defect is placed where its line says, on the sensor that it names, and on no other.
-- Once a line is refused, no plan is made, no report is printed, and the exit code is 1.
+- Once the input is refused, no plan is made, no report is printed, and the exit code is 1.
+- No plan is made if a file couldn't be opened or read to its end. An input that was read and
+  accepted gets a plan, and the exit code is then 3 if printing failed, and otherwise 0.
 
 **The coverage**
 
@@ -127,8 +131,10 @@ tested:
 
 - Reading the options, handing each line of each file to the reader, and the file, line and words
   in a refusal. Generated inputs are split among files and standard input, both as they are and
-  with a bad line put in.
-- Turning the numbers into text, and cutting the list of patches at `--patches`. The whole printed
-  report is compared with that of a slow model, which visits every pixel and has its own printing.
-  So are the shapes of the patches. Each stage is compared with the model too.
-- The other exit codes, and a camera of real size.
+  with a bad line put in, and are given each kind of line break.
+- Which number a word stands for, since the format's claims use the same parsers as the code.
+- Putting each number, thin mark and ending into its text and its place, and cutting the list of
+  patches at `--patches`. The whole printed report is compared with that of a slow model, which
+  visits every pixel and has its own printing. So are the shapes of the patches. Each stage is
+  compared with the model too.
+- The other exit codes, a camera of real size, and the time taken by very many lines of each kind.
