@@ -11,8 +11,9 @@
   lacking, `candidate 0 0 3600` is chosen over a later `candidate 0 0 10`.
 - **When does a plan end?** When no candidate removes any shortfall, or at the user's limit.
 - **Should there be a limit by default?** There's none, since it would cut good plans short. But
-  `depth 10000000` with a candidate of 0.001 s asks for 10^10 steps, and takes about 400 MB more each
-  second, with nothing printed, until memory runs out. A default for `--max-shifts` would stop that.
+  `depth 10000000` with a candidate of 0.001 s asks for 10^10 steps, and takes about 400 MB more
+  each second, with nothing printed, until memory runs out. A default for `--max-shifts` would stop
+  that.
 - **Should a plan at its limit say whether another shift would help?** It doesn't. Unless it has
   reached the depth, it just says that it stopped at the limit. Telling would cost one more step.
 
