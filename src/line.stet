@@ -132,6 +132,7 @@ pub fn sum_pairs<A, B>(
 
   var sum: i128 = 0, start = from, lower: Size = 0, upper: Size = 0
   while start < to {
+    // This is why the sum fits in an i128.
     invariant 0 <= sum <= max_term * (start - from)
 
     // The positions before `start` are done.

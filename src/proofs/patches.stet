@@ -38,13 +38,6 @@ proof fn shortfall_is_its_pixels(
     } by {
       pixel_is_thin(patches, survey, exposures, patch, x, y)
     }
-
-    sum_bounds(
-      range_list(rect.bottom, rect.top),
-      y => max(within.depth - within.total_at(exposures, x, y), 0),
-      lack,
-      lack,
-    )
   }
 
   sum_bounds(
