@@ -1,33 +1,23 @@
 # Notes
 
 ## Open questions about the spec
-- **May a candidate be chosen twice?** The spec says that each added shift is *the* candidate that
-  removes the most shortfall, so every candidate stays on the list, even one that was already used.
-- **What is shortfall?** The spec names no wanted depth, so the input gives one. A pixel's shortfall
-  is the time by which it's below that depth, and the target's is the sum over its pixels.
-- **Should a longer candidate pay for its time?** It doesn't. Candidates are compared by the
-  shortfall that they remove, and not by that amount for each second.
-- **Should a tie go to the shorter candidate?** It goes to the first one listed. So if 10 s are
-  lacking, `candidate 0 0 3600` is chosen over a later `candidate 0 0 10`.
-- **When does a plan end?** When no candidate removes any shortfall, or at the user's limit.
-- **Should there be a limit by default?** There's none, since it would cut good plans short. But
-  `depth 10000000` with a candidate of 0.001 s asks for 10^10 steps, and takes about 400 MB more
-  each second, with nothing printed, until memory runs out. A default for `--max-shifts` would stop
-  that.
-- **Should a plan at its limit say whether another shift would help?** It doesn't. Unless it has
-  reached the depth, it just says that it stopped at the limit. Telling would cost one more step.
+None. The owner has settled the earlier ones, and the answers are among the rules below.
 
 ## Rules that must always hold
 1. The areas at all exposure totals add up exactly to my target's area.
 2. The area shown for a total is the number of target pixels that got exactly that much exposure.
 3. A dead pixel or a gap contributes nothing, even where two defects overlap.
-4. Each added shift is the candidate that removes the most remaining shortfall at that step.
+4. Each added shift removes the most remaining shortfall of the candidates that fit at that step.
 5. I'm never told to take an exposure that removes no shortfall, and the plan never stops short of
-   my limit while a candidate would still help. It ends even if I give no limit.
+   my goal and my limit while a candidate that fits would still help. It ends even if I give no
+   limit.
 6. The thin patches are exactly the pixels that are still below the depth, each of them once.
 7. A mistake in my input is refused with its line, and never turned into a plan. A good input is
    accepted as I wrote it, with each defect on the sensor that I named.
-8. The report says that the whole target reaches the depth only if every pixel does.
+8. The ending that I'm given is true. The report says that the whole target reaches the depth only
+   if every pixel does.
+9. My plan, with all its waits, never runs past my night.
+10. The plan stops as soon as my goal is met, and never says so before it is.
 
 ## Other rules that a user would notice
 - Sensors may touch, but two that overlap or share a name are refused.
@@ -46,4 +36,16 @@
   Patches with equal shortfall are listed by x, and then by y.
 - Shares are rounded to 0.01%, but never to 0% or 100%. All other numbers are exact.
 - The coverage after the plan is left out if the plan is empty.
-- A plan that reaches the depth says so, even at its limit.
+- Candidates are compared by the shortfall that they remove, and not by that amount for each second
+  of exposure or of waiting. A tie goes to the first one listed, even if it's longer or farther.
+- A plan at its limit doesn't say whether another shift would help.
+- `night`, `readout`, `slew` and `goal` are each optional, and may come anywhere, once in the whole
+  input. With any of them, the plan's table also has `wait`, `clock` and `deep`.
+- A step waits for the longer of the readout and the move, which is the larger change in DX or DY
+  over the slew, rounded up to 0.001 s. The telescope starts at the last `taken` line's shift. If
+  there's none, the first step needs no move.
+- A candidate fits if its wait and its whole exposure end by the night's end. Exposures already
+  taken use none of the night.
+- The goal is met by the exact count of deep pixels, and not by the rounded share.
+- Before each step, the plan ends with the first of these that's true: the whole target is deep, the
+  goal is met, the limit is reached, no candidate helps, or none that helps fits.
