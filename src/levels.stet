@@ -1,7 +1,7 @@
 // Finds how much of the target received each total exposure.
 import ./coverage { Coverage }
 import ./line { Line }
-import ./sky { Rect }
+import ./sky { Millis, Rect, Survey }
 
 pub data Level { total: Int, area: Int }
 
@@ -27,6 +27,21 @@ pub fn levels(coverage: Coverage) -> List<Level> {
   areas.entry_list()
     .map(entry => Level { total: entry.key, area: entry.value })
     .sorted_by(level => level.total)
+}
+
+// Counts the target's pixels that have reached the depth, without listing the totals.
+pub fn deep_area(coverage: Coverage) -> Int {
+  claim result == coverage.survey.deep_area(coverage.exposures)
+  claim 0 <= result <= coverage.survey.target.area()
+
+  Survey { target, depth, .. } = coverage.survey
+  Int(coverage.totals.sum(target.left, target.right, strip => deep_in(strip, target, depth)))
+}
+
+fn deep_in(strip: Line<Int>, target: Rect, depth: Millis) -> i128 {
+  claim 0 <= result <= target.height()
+
+  strip.sum(target.bottom, target.top, total => if total >= depth { 1 } else { 0 })
 }
 
 spec fn area_of(areas: Map<Int, Int>, total: Int) -> Int { areas.get(total) else 0 }

@@ -25,3 +25,9 @@ test "the areas are the model's" (small: SmallSurvey, taken: List<SmallExposure>
   exposures = small_exposures(taken)
   expect pairs(small.survey(), exposures) == model.levels(small.survey(), exposures)
 }
+
+test "the deep area is the model's" (small: SmallSurvey, shots: List<SmallExposure>) {
+  exposures = small_exposures(shots)
+  expect deep_area(Coverage(small.survey(), exposures))
+    == model.deep_area(small.survey(), exposures)
+}

@@ -49,6 +49,10 @@ pub fn levels(survey: Survey, exposures: [Exposure]) -> List<(Int, Int)> {
   Set.of(totals).keys().sorted().map(total => (total, totals.count(other => other == total)))
 }
 
+pub fn deep_area(survey: Survey, exposures: [Exposure]) -> Int {
+  pixels(survey, exposures).count(pixel => pixel.total >= survey.depth)
+}
+
 pub fn shortfall(survey: Survey, exposures: [Exposure]) -> Int {
   pixels(survey, exposures).sum(pixel => max(survey.depth - pixel.total, 0))
 }

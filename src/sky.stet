@@ -117,6 +117,16 @@ pub spec fn Survey.thin_in_column(self, exposures: [Exposure], x: Int) -> Int {
     .sum(y => if @total_at(exposures, x, y) < @depth { 1 } else { 0 })
 }
 
+// How many of the target's pixels have reached the depth.
+pub spec fn Survey.deep_area(self, exposures: [Exposure]) -> Int {
+  range_list(@target.left, @target.right).sum(x => @deep_in_column(exposures, x))
+}
+
+pub spec fn Survey.deep_in_column(self, exposures: [Exposure], x: Int) -> Int {
+  range_list(@target.bottom, @target.top)
+    .sum(y => if @total_at(exposures, x, y) >= @depth { 1 } else { 0 })
+}
+
 // The time that the target's pixels still lack, added up, in pixel-milliseconds.
 pub spec fn Survey.shortfall(self, exposures: [Exposure]) -> Int {
   range_list(@target.left, @target.right).sum(x => @column_shortfall(exposures, x))
