@@ -61,7 +61,7 @@ pub fn Areas.new(coverage: Coverage) -> Areas {
   }
 }
 
-fn share(part: Int, whole: Int) -> Share {
+pub fn share(part: Int, whole: Int) -> Share {
   claim if 0 <= part <= whole and whole > 0 { result.describes(part, whole) }
 
   hundredths =

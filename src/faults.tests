@@ -21,6 +21,7 @@ pub type Fault =
   | zero
   | second_target
   | second_depth
+  | second_setting
   | same_name
   | overlap(Edge)
   | sensor_comes_later
@@ -28,6 +29,8 @@ pub type Fault =
 
 // The line is wrong if it's put at any index in `first..=last`, and the message has `complaint`.
 pub data BadLine { bytes: List<u8>, first: Int, last: Int, complaint: Text }
+
+fn Written.has(self, keyword: Str) -> Bool { @words.any(words => words.first() == keyword) }
 
 fn Written.index_of(self, keyword: Str, name: Str? = none) -> Int {
   @words.find_where(words => words.first() == keyword and (name is none or words[1] == name))
@@ -57,6 +60,11 @@ pub fn bad_line(written: Written, fault: Fault, pick: u8) -> BadLine {
     :zero => (with_zero(name, pick), named_at + 1, size, "`0` isn't")
     :second_target => ("target 0 0 1 1", written.index_of("target") + 1, size, "already a target")
     :second_depth => ("depth 1", written.index_of("depth") + 1, size, "already a depth")
+    :second_setting => {
+      given = ["depth", "readout", "slew"].filter(keyword => written.has(keyword))
+      keyword = given[Int(pick) % given.size]
+      ("{keyword} 1", written.index_of(keyword) + 1, size, "already a {keyword}")
+    }
     :same_name => ("sensor {name} 0 0 1 1", named_at + 1, size, "already a sensor {name}")
     :overlap(edge) => {
       // The new sensor is one pixel, on a corner at this edge.
@@ -93,6 +101,8 @@ const beyond_limits: List<Text> = [
   "candidate 1000000001 0 1",
   "candidate 0 -1000000001 1",
   "depth 10000000.001",
+  "readout 10000000.001",
+  "slew 1000000001",
 ]
 
 fn with_zero(name: Str, pick: u8) -> Text {

@@ -34,6 +34,8 @@ spec fn Draft.allows(self, words: [Str]) -> Bool {
     ["target", x, y, width, height] => @target is none and is_rect(x, y, width, height)
     ["depth", seconds] => @depth is none and is_time(seconds)
     ["taken" | "candidate", dx, dy, seconds] => is_shift(dx) and is_shift(dy) and is_time(seconds)
+    ["readout", seconds] => @readout is none and is_time(seconds)
+    ["slew", pixels] => @slew is none and is_slew(pixels)
     else => false
   }
 }
@@ -47,6 +49,8 @@ spec fn Draft.records(self, before: Draft, words: [Str]) -> Bool {
     and (keyword == "depth" or @depth == before.depth)
     and (keyword == "taken" or @taken == before.taken)
     and (keyword == "candidate" or @candidates == before.candidates)
+    and (keyword == "readout" or @readout == before.readout)
+    and (keyword == "slew" or @slew == before.slew)
     and match words {
       [] => true
       ["sensor", name, x, y, width, height] => {
@@ -80,6 +84,8 @@ spec fn Draft.records(self, before: Draft, words: [Str]) -> Bool {
         added(before.candidates, @candidates) is some(exposure)
           and spells_exposure(dx, dy, seconds, exposure)
       }
+      ["readout", seconds] => @readout is some(readout) and millis_in(seconds) == readout
+      ["slew", pixels] => @slew is some(slew) and parsed_int(pixels) == slew
       else => false
     }
 }
@@ -120,6 +126,10 @@ spec fn is_time(word: Str) -> Bool {
 
 spec fn is_shift(word: Str) -> Bool {
   parsed_int(word) is some(pixels) and -1_000_000_000 <= pixels <= 1_000_000_000
+}
+
+spec fn is_slew(word: Str) -> Bool {
+  parsed_int(word) is some(pixels) and 1 <= pixels <= 1_000_000_000
 }
 
 spec fn is_rect(x: Str, y: Str, width: Str, height: Str) -> Bool {

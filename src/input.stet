@@ -1,11 +1,17 @@
 // Reads the text that describes a camera, a target and the exposures. README.md has the format.
 part format
 
+import ./constraints { Constraints, Slew, max_slew }
 import ./sky {
   Camera, Coordinate, Exposure, Millis, Rect, Seconds, Survey, max_coordinate, max_seconds,
 }
 
-pub data Input { survey: Survey, taken: List<Exposure>, candidates: List<Exposure> }
+pub data Input {
+  survey: Survey,
+  taken: List<Exposure>,
+  candidates: List<Exposure>,
+  constraints: Constraints,
+}
 
 // What's wrong with the input, in words for the person who wrote it.
 pub data Mistake { message: Text }
@@ -20,6 +26,8 @@ table Keyword | operands: Str {
   depth       | "SECONDS"
   taken       | "DX DY SECONDS"
   candidate   | "DX DY SECONDS"
+  readout     | "SECONDS"
+  slew        | "PIXELS"
 }
 
 // What the lines so far have said.
@@ -30,6 +38,8 @@ pub type Draft {
   depth: Millis? = none,
   taken: List<Exposure> = [],
   candidates: List<Exposure> = [],
+  readout: Millis? = none,
+  slew: Slew? = none,
 }
   // No pixel is on two sensors, and each defect is on one sensor. So it can't kill another's
   // pixels.
@@ -44,6 +54,7 @@ pub fn Draft.new() -> Draft {
   claim result.sensors.is_empty() and result.defects.is_empty()
   claim result.target is none and result.depth is none
   claim result.taken.is_empty() and result.candidates.is_empty()
+  claim result.readout is none and result.slew is none
 
   Draft {}
 }
@@ -78,15 +89,23 @@ pub fn Draft.add_line(edit self, line: [u8]) {
     }
     (:column, [name, x]) => @add_defect(name, read_offset(x), 0, 1, @sensor(name).height())
     (:target, [x, y, width, height]) => {
-      if @target is not none { fail Mistake { message: "there's already a target" } }
+      if @target is not none { fail repeated(keyword) }
       @target = read_rect(x, y, width, height)
     }
     (:depth, [seconds]) => {
-      if @depth is not none { fail Mistake { message: "there's already a depth" } }
+      if @depth is not none { fail repeated(keyword) }
       @depth = read_time(seconds)
     }
     (:taken, [dx, dy, seconds]) => @taken.push(read_exposure(dx, dy, seconds))
     (:candidate, [dx, dy, seconds]) => @candidates.push(read_exposure(dx, dy, seconds))
+    (:readout, [seconds]) => {
+      if @readout is not none { fail repeated(keyword) }
+      @readout = read_time(seconds)
+    }
+    (:slew, [pixels]) => {
+      if @slew is not none { fail repeated(keyword) }
+      @slew = read_slew(pixels)
+    }
     else => fail Mistake { message: "expected `{keyword.name} {keyword.operands}`" }
   }
 }
@@ -101,13 +120,20 @@ pub fn Draft.finish(take self) -> Input {
       and result.survey.depth == (old self).depth
       and result.taken == (old self).taken
       and result.candidates == (old self).candidates
+      and result.constraints.readout == (old self).readout
+      and result.constraints.slew == (old self).slew
   }
 
   if @sensors.is_empty() { fail missing(:sensor) }
   target = @target else fail missing(:target)
   depth = @depth else fail missing(:depth)
   camera = Camera { sensors: @sensors.values(), defects: @defects }
-  Input { survey: Survey { camera, target, depth }, taken: @taken, candidates: @candidates }
+  Input {
+    survey: Survey { camera, target, depth },
+    taken: @taken,
+    candidates: @candidates,
+    constraints: Constraints { readout: @readout, slew: @slew },
+  }
 }
 
 // An editor may show what follows one of these as a line of its own, but a comment would hide it.
@@ -118,6 +144,8 @@ fn has_line_break(line: [u8]) -> Bool {
 fn missing(keyword: Keyword) -> Mistake {
   Mistake { message: "the input needs a line `{keyword.name} {keyword.operands}`" }
 }
+
+fn repeated(keyword: Keyword) -> Mistake { Mistake { message: "there's already a {keyword.name}" } }
 
 fn Draft.add_sensor(edit self, name: Str, sensor: Rect) {
   if @sensors.has(name) { fail Mistake { message: "there's already a sensor {name}" } }
@@ -193,4 +221,10 @@ fn read_time(word: Str) -> Millis {
   fail Mistake {
     message: "`{word}` isn't a time from 0.001 to {limit} seconds, with at most 3 decimals",
   }
+}
+
+fn read_slew(word: Str) -> Slew {
+  if word.to_int() is some(number) and Slew.of(number) is some(slew) { return slew }
+  limit = max_slew.with_commas()
+  fail Mistake { message: "`{word}` isn't a whole number of pixels a second from 1 to {limit}" }
 }

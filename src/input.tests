@@ -23,6 +23,8 @@ const every_keyword = """
   depth 90.5
   taken 0 0 30
   candidate -3 +4 0.001
+  readout 2.5
+  slew 700
   """
 
 test "every keyword is read, and defects move into the camera's coordinates" {
@@ -35,6 +37,7 @@ test "every keyword is read, and defects move into the camera's coordinates" {
     survey: Survey { camera, target: rect(-1, -2, 30, 40), depth: 90_500 },
     taken: [Exposure { dx: 0, dy: 0, duration: 30_000 }],
     candidates: [Exposure { dx: -3, dy: 4, duration: 1 }],
+    constraints: Constraints { readout: 2500, slew: 700 },
   }
 }
 
@@ -64,11 +67,14 @@ test "a missing or repeated line is refused" {
   expect complaint("sensor A 0 0 1 1\ntarget 0 0 1 1") == "the input needs a line `depth SECONDS`"
   expect complaint("depth 1\ndepth 1") == "there's already a depth"
   expect complaint("target 0 0 1 1\ntarget 0 0 1 1") == "there's already a target"
+
+  keyword = each("readout", "slew")
+  expect complaint("{keyword} 1\n{keyword} 1") == "there's already a {keyword}"
 }
 
 test "a line of the wrong shape is refused" {
   expect complaint("chip A")
-    == "`chip` isn't one of sensor, dead, column, target, depth, taken, candidate"
+    == "`chip` isn't one of sensor, dead, column, target, depth, taken, candidate, readout, slew"
   expect complaint(each("taken 1 2", "taken 1 2 3 4")) == "expected `taken DX DY SECONDS`"
   var draft = Draft()
   expect draft.add_line([0xff]) fails Mistake { message: "the line isn't UTF-8" }
@@ -103,13 +109,19 @@ test "a number out of range is refused" {
     == "`1.5` isn't a whole number of pixels within a sensor"
 
   time = each("0", "-1", "0.0005", "10000000.001", "nan", "1e999")
-  expect complaint("depth {time}")
+  expect complaint("{each("depth", "readout")} {time}")
     == "`{time}` isn't a time from 0.001 to 10,000,000 seconds, with at most 3 decimals"
 
   expect complaint("target 0 0 0 1")
     == "`0` isn't a size, which is a whole number of pixels from 1 up"
   expect complaint("target 0 1 1 {each(1_000_000_000, Int.max_value())}")
     == "the rectangle reaches beyond 1,000,000,000"
+}
+
+test "a slew is a whole number from 1 to 1,000,000,000" {
+  slew = each("0", "-1", "1.5", "1e3", "1000000001")
+  expect complaint("slew {slew}")
+    == "`{slew}` isn't a whole number of pixels a second from 1 to 1,000,000,000"
 }
 
 test "any numbers are read or refused, with no panic" (

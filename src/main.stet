@@ -15,6 +15,8 @@ import ./results { Results }
 //   depth SECONDS
 //   taken DX DY SECONDS
 //   candidate DX DY SECONDS
+//   readout SECONDS
+//   slew PIXELS
 data Options {
   files: List<cli.FileOrDash>,
   max_shifts: Size?,   // add at most N shifts

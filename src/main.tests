@@ -1,7 +1,7 @@
 // These tests run the real main on a simulated machine.
 import server/scenarios { CommandResult, run_command, start_command }
 import ./faults { Fault }
-import ./nights { Night }
+import ./nights { Night, SmallConstraints }
 import ./writer { Script }
 
 // A gap at x = 4, and a dead column at x = 7.
@@ -148,6 +148,12 @@ test "a missing file or an unknown option exits with 2" with scenarios {
   })
 }
 
+test "the help lists the optional lines" with scenarios {
+  with_tool(() => {
+    expect run_command("--help").stdout.contains(each("readout SECONDS", "slew PIXELS"))
+  })
+}
+
 test "a file that can't be read gives no report, even if the others are enough" with scenarios {
   with_tool(() => {
     outcome = run_command(each("camera night x", "x camera night", "camera . night"))
@@ -261,5 +267,14 @@ test "the whole report is the model's" (drawn: Night) with scenarios {
   with_tool(() => {
     expect run_command(drawn.options(), input: drawn.input())
       == CommandResult { stdout: drawn.report() }
+  })
+}
+
+test "a report under constraints is the model's" (drawn: Night, small: SmallConstraints)
+    with scenarios {
+  constraints = drawn.constraints(small)
+  with_tool(() => {
+    expect run_command(drawn.options(), input: drawn.input(constraints))
+      == CommandResult { stdout: drawn.report(constraints) }
   })
 }

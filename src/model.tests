@@ -1,4 +1,5 @@
 // A slow, obvious version of the spec, which visits each pixel and calls none of the real code.
+import ./constraints { Constraints }
 import ./sky { Camera, Exposure, Rect, Survey }
 
 pub fn has(rect: Rect, x: Int, y: Int) -> Bool {
@@ -59,6 +60,19 @@ pub fn shortfall(survey: Survey, exposures: [Exposure]) -> Int {
 
 pub fn gain(survey: Survey, exposures: [Exposure], next: Exposure) -> Int {
   shortfall(survey, exposures) - shortfall(survey, exposures + [next])
+}
+
+// Both exposures are at their real size, as the constraints are.
+pub fn wait(constraints: Constraints, last: Exposure?, next: Exposure) -> Int {
+  var longest: Int = constraints.readout else 0
+  if constraints.slew is some(slew) and last is some(from) {
+    for change in [next.dx - from.dx, from.dx - next.dx, next.dy - from.dy, from.dy - next.dy] {
+      move = change * 1000 / slew + (if change * 1000 % slew > 0 { 1 } else { 0 })
+      longest = max(longest, move)
+    }
+  }
+
+  longest
 }
 
 // The index of each chosen candidate, with the shortfall that it removes.

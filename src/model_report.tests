@@ -1,4 +1,5 @@
 // The whole report, as the pixel model has it. Like the model, it calls none of the real code.
+import ./constraints { Constraints }
 import ./model
 import ./sky { Exposure, Rect, Survey }
 
@@ -9,6 +10,10 @@ pub data Scale { wide: Int, tall: Int, millis: Int }
 fn Scale.pixels(self, count: Int) -> Int { count * @wide * @tall }
 pub fn Scale.seconds(self, time: Int) -> Text { decimal(time * @millis, has_commas: false) }
 
+pub fn Scale.real(self, shot: Exposure) -> Exposure {
+  Exposure { dx: shot.dx * @wide, dy: shot.dy * @tall, duration: shot.duration * @millis }
+}
+
 fn Scale.shortfall(self, amount: Int) -> Text {
   decimal(i128(@pixels(1)) * amount * @millis, has_commas: true)
 }
@@ -17,6 +22,7 @@ pub fn report(
   survey: Survey,
   taken: [Exposure],
   candidates: [Exposure],
+  constraints: Constraints,
   limit: Int?,
   most_patches: Int,
   scale: Scale,
@@ -25,7 +31,7 @@ pub fn report(
   var sections: List<Text> = [
     heading(survey, scale),
     areas("Coverage so far", survey, taken, scale),
-    plan(survey, taken, chosen, limit, scale),
+    plan(survey, taken, chosen, constraints, limit, scale),
   ]
 
   if chosen.size > 0 {
@@ -47,10 +53,7 @@ fn areas(title: Str, survey: Survey, exposures: [Exposure], scale: Scale) -> Tex
   whole = width(survey.target) * height(survey.target)
   var rows: List<List<Text>> = [["seconds", "pixels", "share"]]
   for (total, area) in model.levels(survey, exposures) {
-    // The target is too small for a share to be near 0% or 100% without being it.
-    hundredths = (20_000 * area + whole) / (2 * whole)
-    share = "{hundredths / 100}.{hundredths / 10 % 10}{hundredths % 10}%"
-    var row: List<Text> = [scale.seconds(total), grouped(scale.pixels(area)), share]
+    var row: List<Text> = [scale.seconds(total), grouped(scale.pixels(area)), share(area, survey)]
     if total < survey.depth { row.push("thin") }
     rows.push(row)
   }
@@ -60,19 +63,37 @@ fn areas(title: Str, survey: Survey, exposures: [Exposure], scale: Scale) -> Tex
   "{title} ({counted(exposures.size, "exposure")})\n{table(rows)}  Shortfall: {lacking} pixel-seconds\n"
 }
 
-fn plan(survey: Survey, taken: [Exposure], chosen: [Exposure], limit: Int?, scale: Scale) -> Text {
-  var rows: List<List<Text>> = [["step", "dx", "dy", "seconds", "removes", "leaves"]]
-  var exposures = copy taken
+fn plan(
+  survey: Survey,
+  taken: [Exposure],
+  chosen: [Exposure],
+  constraints: Constraints,
+  limit: Int?,
+  scale: Scale,
+) -> Text {
+  var rows: List<List<Text>> = [
+    ["step", "dx", "dy", "wait", "seconds", "clock", "removes", "leaves", "deep"],
+  ]
+  var exposures = copy taken, clock = 0
   for next in chosen {
+    wait = model.wait(constraints, exposures.last().map(last => scale.real(last)), scale.real(next))
+    clock += wait + scale.real(next).duration
     rows.push([
       "{rows.size}",
       "{next.dx * scale.wide}",
       "{next.dy * scale.tall}",
+      decimal(wait, has_commas: false),
       scale.seconds(next.duration),
+      decimal(clock, has_commas: false),
       scale.shortfall(model.gain(survey, exposures, next)),
       scale.shortfall(model.shortfall(survey, exposures + [next])),
+      share(model.deep_area(survey, exposures + [next]), survey),
     ])
     exposures.push(next)
+  }
+
+  if constraints == Constraints {} {
+    rows = rows.map(row => [0, 1, 2, 4, 6, 7].map(column => row[column]))
   }
 
   ending = if model.pixels(survey, exposures).all(pixel => pixel.total >= survey.depth) {
@@ -113,6 +134,13 @@ fn patches(survey: Survey, exposures: [Exposure], most: Int, scale: Scale) -> Te
   }
 
   text
+}
+
+// The target is too small for a share to be near 0% or 100% without being it.
+fn share(area: Int, survey: Survey) -> Text {
+  whole = width(survey.target) * height(survey.target)
+  hundredths = (20_000 * area + whole) / (2 * whole)
+  "{hundredths / 100}.{hundredths / 10 % 10}{hundredths % 10}%"
 }
 
 fn width(rect: Rect) -> Int { rect.right - rect.left }

@@ -1,7 +1,9 @@
 // Generated runs of the whole command, which are small enough for the pixel model.
+import ./constraints { Constraints, max_slew }
 import ./model_report { Scale }
 import ./samples { Brief, Near, Side, SmallExposure, SmallRect, rect, small_exposures }
 import ./sky { Camera, Rect, Survey }
+import ./writer
 
 // The sensors stand in a row, and may touch.
 pub type Gap = Int where 0 <= it <= 1
@@ -40,6 +42,17 @@ pub data Night {
   unit: Unit,
 }
 
+// Constraints of about the size of a night's own numbers, so that they often decide something. The
+// readout is in its units of time, and the slew is the number of its pixels in two of those.
+pub data SmallConstraints { readout: Brief?, slew: Side? }
+
+pub fn Night.constraints(self, small: SmallConstraints) -> Constraints {
+  Constraints {
+    readout: small.readout.map(units => units * @unit.millis),
+    slew: small.slew.map(pixels => (pixels * @zoom.wide * 500 / @unit.millis).clamp(1, max_slew)),
+  }
+}
+
 fn Night.scale(self) -> Scale {
   Scale { wide: @zoom.wide, tall: @zoom.tall, millis: @unit.millis }
 }
@@ -68,7 +81,7 @@ fn Night.place(self, defect: Defect) -> (Int, Rect) {
   (index, rect(x, y, width, 1 + Int(defect.height) % (sensor.height - y)))
 }
 
-pub fn Night.report(self) -> Text {
+pub fn Night.report(self, constraints: Constraints = Constraints {}) -> Text {
   sensors = @sensor_rects()
   defects = @defects.map(defect => {
     (index, own) = @place(defect)
@@ -84,6 +97,7 @@ pub fn Night.report(self) -> Text {
     Survey { camera: Camera { sensors, defects }, target: @target.rect(), depth: @depth },
     small_exposures(@taken),
     small_exposures(@candidates()),
+    constraints,
     @limit,
     @most_patches else 20,
     @scale(),
@@ -97,7 +111,7 @@ pub fn Night.options(self) -> Text {
   text
 }
 
-pub fn Night.input(self) -> Text {
+pub fn Night.input(self, constraints: Constraints = Constraints {}) -> Text {
   var text = "target {@rect_words(@target.rect())}\ndepth {@scale().seconds(@depth)}\n"
   for index, sensor in @sensor_rects() { text.add("sensor S{index} {@rect_words(sensor)}\n") }
   for defect in @defects {
@@ -113,6 +127,7 @@ pub fn Night.input(self) -> Text {
 
   for shot in @taken { text.add("taken {@exposure_words(shot)}\n") }
   for shot in @candidates() { text.add("candidate {@exposure_words(shot)}\n") }
+  for words in writer.constraint_words(constraints) { text.add("{words.join(" ")}\n") }
   text
 }
 

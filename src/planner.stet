@@ -1,20 +1,41 @@
 // Chooses further shifts, one at a time.
+import ./constraints { Constraints }
 import ./coverage { Coverage }
+import ./levels
 import ./shortfall
 import ./sky { Exposure, Survey }
 
 // `candidate` is the exposure's index among the candidates, and `gain` is the shortfall it removes.
-pub data Step { candidate: Size, exposure: Exposure, gain: i128 }
+// `clock` and `deep_area` are as the exposure ends. `deep_area` takes a sweep, so it's only counted
+// if there are constraints.
+pub data Step {
+  candidate: Size,
+  exposure: Exposure,
+  gain: i128,
+  wait: Int,
+  clock: Int,
+  deep_area: Int? = none,
+}
+
+// The time that these steps take, with their waits.
+pub spec fn time_used(steps: [Step]) -> Int {
+  steps.sum(step => step.wait + step.exposure.duration)
+}
 
 // The step is a candidate that helps, no candidate helps more, and no earlier one helps as much.
+// `clock` is the time that the plan has used before it.
 pub spec fn is_best(
   survey: Survey,
   before: [Exposure],
   candidates: [Exposure],
+  constraints: Constraints,
+  clock: Int,
   step: Step,
 ) -> Bool {
   step.candidate < candidates.size
     and step.exposure == candidates[step.candidate]
+    and step.wait == constraints.wait_between(before, step.exposure)
+    and step.clock == clock + step.wait + step.exposure.duration
     and step.gain == survey.gain(before, step.exposure)
     and step.gain > 0
     and (every i in 0..candidates.size { survey.gain(before, candidates[i]) <= step.gain })
@@ -31,7 +52,12 @@ pub spec fn time_at_shift(before: [Exposure], next: Exposure) -> Int {
 }
 
 // Adds candidates to the coverage until none helps, or it has added `limit` of them.
-pub fn plan(edit coverage: Coverage, candidates: [Exposure], limit: Size?) -> List<Step> {
+pub fn plan(
+  edit coverage: Coverage,
+  candidates: [Exposure],
+  constraints: Constraints,
+  limit: Size?,
+) -> List<Step> {
   // Even with no limit it ends, since each step removes some of a shortfall that can't go below 0.
   claim terminates
 
@@ -44,8 +70,18 @@ pub fn plan(edit coverage: Coverage, candidates: [Exposure], limit: Size?) -> Li
       coverage.survey,
       coverage.exposures[..(old coverage.exposures).size + k],
       candidates,
+      constraints,
+      time_used(result[..k]),
       result[k],
     )
+  }
+
+  claim every k in 0..result.size {
+    after = coverage.exposures[..(old coverage.exposures).size + k + 1]
+    match result[k].deep_area {
+      some(area) => not constraints.is_empty() and area == coverage.survey.deep_area(after)
+      none => constraints.is_empty()
+    }
   }
 
   // No night is wasted on a shift that has already had the whole depth. So a candidate is used at
@@ -69,30 +105,46 @@ pub fn plan(edit coverage: Coverage, candidates: [Exposure], limit: Size?) -> Li
   claim coverage.survey.shortfall(coverage.exposures)
     == coverage.survey.shortfall(old coverage.exposures) - result.sum(step => step.gain)
 
-  var steps = List<Step>()
+  var steps = List<Step>(), clock = 0
   while limit != steps.size {
     decreases coverage.survey.shortfall(coverage.exposures)
     invariant coverage.survey.shortfall(coverage.exposures)
       == coverage.survey.shortfall(old coverage.exposures) - steps.sum(step => step.gain)
 
-    step = best_step(coverage, candidates) else break
+    var step = best_step(coverage, candidates, constraints, clock) else break
     coverage.add(step.exposure)
+    if not constraints.is_empty() { step.deep_area = levels.deep_area(coverage) }
+    clock = step.clock
     steps.push(step)
   }
 
   steps
 }
 
-fn best_step(coverage: Coverage, candidates: [Exposure]) -> Step? {
+fn best_step(
+  coverage: Coverage,
+  candidates: [Exposure],
+  constraints: Constraints,
+  clock: Int,
+) -> Step? {
   claim match result {
-    some(step) => is_best(coverage.survey, coverage.exposures, candidates, step)
+    some(step) => is_best(coverage.survey, coverage.exposures, candidates, constraints, clock, step)
     none => none_helps(coverage.survey, coverage.exposures, candidates)
   }
 
   gains = shortfall.gains(coverage, candidates)
   best = try gains.find_max_by(gain => gain)
   if gains[best] <= 0 { return none }
-  Step { candidate: best, exposure: candidates[best], gain: gains[best] }
+
+  exposure = candidates[best]
+  wait = constraints.wait(coverage.exposures, exposure)
+  Step {
+    candidate: best,
+    exposure,
+    gain: gains[best],
+    wait,
+    clock: clock + wait + exposure.duration,
+  }
 }
 
 proof fn full_shift_gains_nothing(survey: Survey, before: [Exposure], next: Exposure) {

@@ -9,7 +9,8 @@ fn choices(
   limit: Size? = none,
 ) -> List<(Int, Int)> {
   var coverage = Coverage(survey, taken)
-  plan(edit coverage, candidates, limit).map(step => (Int(step.candidate), Int(step.gain)))
+  plan(edit coverage, candidates, Constraints {}, limit)
+    .map(step => (Int(step.candidate), Int(step.gain)))
 }
 
 // One sensor, 2 pixels wide, and a target that's 4 wide.

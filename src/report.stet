@@ -2,7 +2,7 @@
 import unicode
 import ./areas { Areas, Share }
 import ./results { Results }
-import ./schedule { Schedule }
+import ./schedule { Row, Schedule }
 import ./sky { Seconds }
 
 pub fn render(results: Results, most_patches: Size) -> Text {
@@ -39,19 +39,6 @@ fn area_table(title: Str, found: Areas) -> Text {
 }
 
 fn plan(schedule: Schedule) -> Text {
-  var rows: List<List<Text>> = [["step", "dx", "dy", "seconds", "removes", "leaves"]]
-  for index, row in schedule.rows {
-    shift = row.step.exposure
-    rows.push([
-      "{index + 1}",
-      "{shift.dx}",
-      "{shift.dy}",
-      seconds(shift.duration),
-      pixel_seconds(row.step.gain),
-      pixel_seconds(row.leaves),
-    ])
-  }
-
   count = schedule.rows.size
   ending = match schedule.ending {
     :deep_enough => "The whole target reaches the depth."
@@ -59,8 +46,35 @@ fn plan(schedule: Schedule) -> Text {
     :nothing_helps => "No candidate removes any more of the shortfall."
   }
 
-  listing = if count == 0 { "" } else { table(rows) }
+  listing = if count == 0 { "" } else { step_table(schedule.rows) }
   "Plan ({count.with_noun("further shift")}, {seconds(schedule.time)} s)\n{listing}  {ending}\n"
+}
+
+// A plan that was made under constraints has three more columns.
+fn step_table(steps: [Row]) -> Text {
+  var rows: List<List<Text>> = if steps.any(row => row.deep is not none) {
+    [["step", "dx", "dy", "wait", "seconds", "clock", "removes", "leaves", "deep"]]
+  } else {
+    [["step", "dx", "dy", "seconds", "removes", "leaves"]]
+  }
+
+  for index, row in steps {
+    step = row.step
+    number = "{index + 1}"
+    dx = "{step.exposure.dx}"
+    dy = "{step.exposure.dy}"
+    time = seconds(step.exposure.duration)
+    removes = pixel_seconds(step.gain)
+    leaves = pixel_seconds(row.leaves)
+    if row.deep is some(deep) {
+      wait = seconds(step.wait)
+      rows.push([number, dx, dy, wait, time, seconds(step.clock), removes, leaves, percent(deep)])
+    } else {
+      rows.push([number, dx, dy, time, removes, leaves])
+    }
+  }
+
+  table(rows)
 }
 
 // Lists the worst patches, up to `most` of them, and says how many it left out.

@@ -22,7 +22,7 @@ pub spec fn Results.describes(self, given: Input, limit: Size?) -> Bool {
   @survey == given.survey
     and @live_area == given.survey.camera.live_area()
     and @before.describes(given.survey, given.taken)
-    and @plan.describes(given.survey, given.taken, given.candidates, limit)
+    and @plan.describes(given.survey, given.taken, given.candidates, given.constraints, limit)
     and (@after is none) == @plan.rows.is_empty()
     and (if @after is some(after) { after.describes(given.survey, all) })
     and patches.are_thin_patches(@patches, given.survey, all)
@@ -36,7 +36,7 @@ pub fn Results.new(given: Input, limit: Size?) -> Results {
   var coverage = Coverage(given.survey, given.taken)
   live_area = coverage.mask.live_area()
   before = Areas(coverage)
-  plan = schedule.make(edit coverage, given.candidates, limit)
+  plan = schedule.make(edit coverage, given.candidates, given.constraints, limit)
   after: Areas? = if plan.rows.is_empty() { none } else { Areas(coverage) }
   found = patches.thin_patches(coverage)
   thin_area = found.sum(patch => patch.rect.area())

@@ -1,16 +1,21 @@
 // Works out everything that's said about a plan, so that the report only has to print it.
+import ./areas { Share }
+import ./constraints { Constraints }
 import ./coverage { Coverage }
 import ./planner { Step }
 import ./shortfall
 import ./sky { Exposure, Survey }
 
-// `leaves` is the shortfall after the step.
-pub data Row { step: Step, leaves: i128 }
+// `leaves` is the shortfall after the step, and `deep` is the share of the target that has then
+// reached the depth. `deep` is none if there are no constraints.
+pub data Row { step: Step, leaves: i128, deep: Share? }
 
 pub type Ending = deep_enough | at_limit | nothing_helps
 
+// `time` is that of the exposures, without the waits.
 pub data Schedule { rows: List<Row>, time: Int, ending: Ending }
 
+pub spec fn Schedule.steps(self) -> List<Step> { @rows.map(row => row.step) }
 pub spec fn Schedule.exposures(self) -> List<Exposure> { @rows.map(row => row.step.exposure) }
 
 pub spec fn Schedule.describes(
@@ -18,12 +23,23 @@ pub spec fn Schedule.describes(
   survey: Survey,
   taken: [Exposure],
   candidates: [Exposure],
+  constraints: Constraints,
   limit: Size?,
 ) -> Bool {
   all = taken + @exposures()
   (every k in 0..@rows.size {
-    planner.is_best(survey, all[..taken.size + k], candidates, @rows[k].step)
-      and @rows[k].leaves == survey.shortfall(all[..taken.size + k + 1])
+    before = all[..taken.size + k]
+    after = all[..taken.size + k + 1]
+    clock = planner.time_used(@steps()[..k])
+    planner.is_best(survey, before, candidates, constraints, clock, @rows[k].step)
+      and @rows[k].leaves == survey.shortfall(after)
+      and match @rows[k].deep {
+        some(share) => {
+          not constraints.is_empty()
+            and share.describes(survey.deep_area(after), survey.target.area())
+        }
+        none => constraints.is_empty()
+      }
   })
     and @time == @exposures().sum(exposure => exposure.duration)
     and (if limit is some(most) { @rows.size <= most })
@@ -39,14 +55,19 @@ pub spec fn Schedule.describes(
 }
 
 // Makes the plan, and adds its exposures to the coverage.
-pub fn make(edit coverage: Coverage, candidates: [Exposure], limit: Size?) -> Schedule {
-  claim result.describes(coverage.survey, old coverage.exposures, candidates, limit)
+pub fn make(
+  edit coverage: Coverage,
+  candidates: [Exposure],
+  constraints: Constraints,
+  limit: Size?,
+) -> Schedule {
+  claim result.describes(coverage.survey, old coverage.exposures, candidates, constraints, limit)
   claim coverage.survey == old coverage.survey
   claim coverage.exposures == old coverage.exposures + result.exposures()
 
   spec taken = coverage.exposures
   var lacking = shortfall.remaining(coverage), rows = List<Row>()
-  steps = planner.plan(edit coverage, candidates, limit)
+  steps = planner.plan(edit coverage, candidates, constraints, limit)
   for k, step in steps {
     invariant rows.map(row => row.step) == steps[..k]
     invariant lacking == coverage.survey.shortfall(coverage.exposures[..taken.size + k])
@@ -57,7 +78,8 @@ pub fn make(edit coverage: Coverage, candidates: [Exposure], limit: Size?) -> Sc
     prove coverage.exposures[..taken.size + k + 1]
       == coverage.exposures[..taken.size + k] + [step.exposure]
     lacking -= step.gain
-    rows.push(Row { step, leaves: lacking })
+    deep = step.deep_area.map(area => areas.share(area, coverage.survey.target.area()))
+    rows.push(Row { step, leaves: lacking, deep })
   }
 
   prove rows.map(row => row.step.exposure) == steps.map(step => step.exposure)

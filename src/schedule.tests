@@ -2,15 +2,28 @@ import ./samples { rect }
 import ./sky { Camera }
 
 // One sensor, 2 pixels wide, and a target that's 4 wide and 5 deep.
-fn schedule_for(shifts: [Int], limit: Size?) -> Schedule {
+fn schedule_for(
+  shifts: [Int],
+  limit: Size?,
+  constraints: Constraints = Constraints {},
+) -> Schedule {
   camera = Camera { sensors: [rect(0, 0, 2, 1)], defects: [] }
   var coverage = Coverage(Survey { camera, target: rect(0, 0, 4, 1), depth: 5 }, [])
-  make(edit coverage, shifts.map(dx => Exposure { dx, dy: 0, duration: 3 }), limit)
+  make(edit coverage, shifts.map(dx => Exposure { dx, dy: 0, duration: 3 }), constraints, limit)
 }
 
 test "each step leaves what the next one starts from, and takes its whole time" {
   schedule = schedule_for([0, 2], none)
   expect schedule.rows.map(row => Int(row.leaves)) == [14, 8, 4, 0]
+  expect schedule.time == 12
+}
+
+test "the clock has the waits, and the plan's time doesn't" {
+  schedule = schedule_for([0, 2], none, Constraints { readout: 1, slew: 500 })
+  expect schedule.rows.map(row => (row.step.wait, row.step.clock))
+    == [(1, 4), (4, 11), (4, 18), (4, 25)]
+  expect schedule.rows.filter_map(row => row.deep)
+    == [0, 0, 5000, 10_000].map(count => Share.hundredths(count))
   expect schedule.time == 12
 }
 

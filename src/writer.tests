@@ -1,4 +1,5 @@
 // Writes out generated inputs, with numbers of any allowed size, and keeps what each one means.
+import ./constraints { Constraints }
 import ./input { Input }
 import ./model
 import ./samples { rect }
@@ -64,6 +65,17 @@ fn Style.exposure(self, shot: Exposure) -> List<Text> {
   [@number(shot.dx), @number(shot.dy), @time(shot.duration)]
 }
 
+fn Style.constraints(self, given: Constraints) -> List<List<Text>> {
+  var lines = List<List<Text>>()
+  if given.readout is some(readout) { lines.push(["readout", @time(readout)]) }
+  if given.slew is some(slew) { lines.push(["slew", @number(slew)]) }
+  lines
+}
+
+pub fn constraint_words(given: Constraints) -> List<List<Text>> {
+  Style { spacing: :plain, has_plus: false, has_zeros: false }.constraints(given)
+}
+
 pub type Entries = List<(Entry, Style)> where it.size <= 12
 
 pub data Script {
@@ -74,6 +86,8 @@ pub data Script {
   style: Style,
   target_at: u8,
   depth_at: u8,
+  constraints: Constraints,
+  constraints_at: [u8; 2],
 }
 
 // A good input. `words` has each line's words, and `lines` has them as they're written.
@@ -90,11 +104,20 @@ fn share_a_pixel(one: Rect, other: Rect) -> Bool {
 pub fn Script.written(self) -> Written {
   camera = Camera { sensors: [], defects: [] }
   survey = Survey { camera, target: @target.rect(), depth: @depth }
-  var written = Written { words: [], lines: [], input: Input { survey, taken: [], candidates: [] } }
+  var written = Written {
+    words: [],
+    lines: [],
+    input: Input { survey, taken: [], candidates: [], constraints: @constraints },
+  }
+
   written.add(:sensor(@first_sensor), @style)
   for (entry, style) in @entries { written.add(entry, style) }
   written.insert(@target_at, ["target"] + @style.rect(@target.rect()), @style)
   written.insert(@depth_at, ["depth", @style.time(@depth)], @style)
+  for index, words in @style.constraints(@constraints) {
+    written.insert(@constraints_at[index], words, @style)
+  }
+
   written
 }
 

@@ -1,0 +1,45 @@
+// What the observer has to work within, and what that means for one more exposure.
+import ./sky { Exposure, Millis }
+
+pub const max_slew = 1_000_000_000
+
+// How many pixels the telescope moves in a second.
+pub type Slew = Int where 1 <= it <= max_slew
+
+pub data Constraints { readout: Millis? = none, slew: Slew? = none }
+
+pub fn Constraints.is_empty(self) -> Bool {
+  claim result == (@readout is none and @slew is none)
+
+  self == Constraints {}
+}
+
+// The time between the end of the exposures in `before` and the start of `next`.
+pub spec fn Constraints.wait_between(self, before: [Exposure], next: Exposure) -> Int {
+  readout = @readout else 0
+  slew = @slew else return readout
+  last = before.last() else return readout
+  pixels = max(max(next.dx - last.dx, last.dx - next.dx), max(next.dy - last.dy, last.dy - next.dy))
+  max(readout, (1000 * pixels + slew - 1) / slew)
+}
+
+// The telescope is still at the shift of the last exposure in `before`.
+pub fn Constraints.wait(self, before: [Exposure], next: Exposure) -> Int {
+  claim result == @wait_between(before, next)
+
+  // No exposure begins while the camera is still reading out, or either axis is still moving.
+  claim result >= (@readout else 0)
+  claim if @slew is some(slew) and before.last() is some(last) {
+    result * slew >= 1000 * (next.dx - last.dx).abs()
+      and result * slew >= 1000 * (next.dy - last.dy).abs()
+  }
+
+  max(@move_time(before.last(), next), @readout else 0)
+}
+
+fn Constraints.move_time(self, from: Exposure?, to: Exposure) -> Int {
+  slew = @slew else return 0
+  start = from else return 0
+  pixels = max((to.dx - start.dx).abs(), (to.dy - start.dy).abs())
+  (1000 * pixels).ceil_div(slew)
+}
