@@ -6,10 +6,10 @@ pub const max_slew = 1_000_000_000
 // How many pixels the telescope moves in a second.
 pub type Slew = Int where 1 <= it <= max_slew
 
-pub data Constraints { readout: Millis? = none, slew: Slew? = none }
+pub data Constraints { night: Millis? = none, readout: Millis? = none, slew: Slew? = none }
 
 pub fn Constraints.is_empty(self) -> Bool {
-  claim result == (@readout is none and @slew is none)
+  claim result == (@night is none and @readout is none and @slew is none)
 
   self == Constraints {}
 }
@@ -42,4 +42,16 @@ fn Constraints.move_time(self, from: Exposure?, to: Exposure) -> Int {
   start = from else return 0
   pixels = max((to.dx - start.dx).abs(), (to.dy - start.dy).abs())
   (1000 * pixels).ceil_div(slew)
+}
+
+// Whether `next` and its wait end by the night's end, if `clock` of the night has been used.
+pub spec fn Constraints.has_time_for(self, before: [Exposure], clock: Int, next: Exposure) -> Bool {
+  if @night is some(night) { @wait_between(before, next) + next.duration <= night - clock }
+}
+
+pub fn Constraints.fits(self, before: [Exposure], clock: Int, next: Exposure) -> Bool {
+  claim result == @has_time_for(before, clock, next)
+
+  night = @night else return true
+  clock + @wait(before, next) + next.duration <= night
 }

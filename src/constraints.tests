@@ -21,3 +21,10 @@ test "nothing moves without a slew, or before the first exposure of all" {
   expect Constraints { slew: 1 }.wait([], at(50, 50)) == 0
   expect Constraints { readout: 7, slew: 1 }.wait([], at(50, 50)) == 7
 }
+
+test "an exposure may end just as the night does, but no later" {
+  short = Constraints { night: 5000, readout: 1500 }
+  expect short.fits([], 2500, at(0, 0))
+  expect not short.fits([], 2501, at(0, 0))
+  expect Constraints { readout: 1500 }.fits([], 1 << 60, at(0, 0))
+}

@@ -34,6 +34,7 @@ spec fn Draft.allows(self, words: [Str]) -> Bool {
     ["target", x, y, width, height] => @target is none and is_rect(x, y, width, height)
     ["depth", seconds] => @depth is none and is_time(seconds)
     ["taken" | "candidate", dx, dy, seconds] => is_shift(dx) and is_shift(dy) and is_time(seconds)
+    ["night", seconds] => @night is none and is_time(seconds)
     ["readout", seconds] => @readout is none and is_time(seconds)
     ["slew", pixels] => @slew is none and is_slew(pixels)
     else => false
@@ -49,6 +50,7 @@ spec fn Draft.records(self, before: Draft, words: [Str]) -> Bool {
     and (keyword == "depth" or @depth == before.depth)
     and (keyword == "taken" or @taken == before.taken)
     and (keyword == "candidate" or @candidates == before.candidates)
+    and (keyword == "night" or @night == before.night)
     and (keyword == "readout" or @readout == before.readout)
     and (keyword == "slew" or @slew == before.slew)
     and match words {
@@ -84,6 +86,7 @@ spec fn Draft.records(self, before: Draft, words: [Str]) -> Bool {
         added(before.candidates, @candidates) is some(exposure)
           and spells_exposure(dx, dy, seconds, exposure)
       }
+      ["night", seconds] => @night is some(night) and millis_in(seconds) == night
       ["readout", seconds] => @readout is some(readout) and millis_in(seconds) == readout
       ["slew", pixels] => @slew is some(slew) and parsed_int(pixels) == slew
       else => false

@@ -26,6 +26,7 @@ table Keyword | operands: Str {
   depth       | "SECONDS"
   taken       | "DX DY SECONDS"
   candidate   | "DX DY SECONDS"
+  night       | "SECONDS"
   readout     | "SECONDS"
   slew        | "PIXELS"
 }
@@ -38,6 +39,7 @@ pub type Draft {
   depth: Millis? = none,
   taken: List<Exposure> = [],
   candidates: List<Exposure> = [],
+  night: Millis? = none,
   readout: Millis? = none,
   slew: Slew? = none,
 }
@@ -54,7 +56,7 @@ pub fn Draft.new() -> Draft {
   claim result.sensors.is_empty() and result.defects.is_empty()
   claim result.target is none and result.depth is none
   claim result.taken.is_empty() and result.candidates.is_empty()
-  claim result.readout is none and result.slew is none
+  claim result.night is none and result.readout is none and result.slew is none
 
   Draft {}
 }
@@ -98,6 +100,10 @@ pub fn Draft.add_line(edit self, line: [u8]) {
     }
     (:taken, [dx, dy, seconds]) => @taken.push(read_exposure(dx, dy, seconds))
     (:candidate, [dx, dy, seconds]) => @candidates.push(read_exposure(dx, dy, seconds))
+    (:night, [seconds]) => {
+      if @night is not none { fail repeated(keyword) }
+      @night = read_time(seconds)
+    }
     (:readout, [seconds]) => {
       if @readout is not none { fail repeated(keyword) }
       @readout = read_time(seconds)
@@ -120,6 +126,7 @@ pub fn Draft.finish(take self) -> Input {
       and result.survey.depth == (old self).depth
       and result.taken == (old self).taken
       and result.candidates == (old self).candidates
+      and result.constraints.night == (old self).night
       and result.constraints.readout == (old self).readout
       and result.constraints.slew == (old self).slew
   }
@@ -132,7 +139,7 @@ pub fn Draft.finish(take self) -> Input {
     survey: Survey { camera, target, depth },
     taken: @taken,
     candidates: @candidates,
-    constraints: Constraints { readout: @readout, slew: @slew },
+    constraints: Constraints { night: @night, readout: @readout, slew: @slew },
   }
 }
 

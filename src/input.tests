@@ -23,6 +23,7 @@ const every_keyword = """
   depth 90.5
   taken 0 0 30
   candidate -3 +4 0.001
+  night 3600
   readout 2.5
   slew 700
   """
@@ -37,7 +38,7 @@ test "every keyword is read, and defects move into the camera's coordinates" {
     survey: Survey { camera, target: rect(-1, -2, 30, 40), depth: 90_500 },
     taken: [Exposure { dx: 0, dy: 0, duration: 30_000 }],
     candidates: [Exposure { dx: -3, dy: 4, duration: 1 }],
-    constraints: Constraints { readout: 2500, slew: 700 },
+    constraints: Constraints { night: 3_600_000, readout: 2500, slew: 700 },
   }
 }
 
@@ -68,13 +69,13 @@ test "a missing or repeated line is refused" {
   expect complaint("depth 1\ndepth 1") == "there's already a depth"
   expect complaint("target 0 0 1 1\ntarget 0 0 1 1") == "there's already a target"
 
-  keyword = each("readout", "slew")
+  keyword = each("night", "readout", "slew")
   expect complaint("{keyword} 1\n{keyword} 1") == "there's already a {keyword}"
 }
 
 test "a line of the wrong shape is refused" {
   expect complaint("chip A")
-    == "`chip` isn't one of sensor, dead, column, target, depth, taken, candidate, readout, slew"
+    == "`chip` isn't one of sensor, dead, column, target, depth, taken, candidate, night, readout, slew"
   expect complaint(each("taken 1 2", "taken 1 2 3 4")) == "expected `taken DX DY SECONDS`"
   var draft = Draft()
   expect draft.add_line([0xff]) fails Mistake { message: "the line isn't UTF-8" }
@@ -109,7 +110,7 @@ test "a number out of range is refused" {
     == "`1.5` isn't a whole number of pixels within a sensor"
 
   time = each("0", "-1", "0.0005", "10000000.001", "nan", "1e999")
-  expect complaint("{each("depth", "readout")} {time}")
+  expect complaint("{each("depth", "night", "readout")} {time}")
     == "`{time}` isn't a time from 0.001 to 10,000,000 seconds, with at most 3 decimals"
 
   expect complaint("target 0 0 0 1")

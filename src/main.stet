@@ -15,6 +15,7 @@ import ./results { Results }
 //   depth SECONDS
 //   taken DX DY SECONDS
 //   candidate DX DY SECONDS
+//   night SECONDS
 //   readout SECONDS
 //   slew PIXELS
 data Options {

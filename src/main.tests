@@ -150,7 +150,8 @@ test "a missing file or an unknown option exits with 2" with scenarios {
 
 test "the help lists the optional lines" with scenarios {
   with_tool(() => {
-    expect run_command("--help").stdout.contains(each("readout SECONDS", "slew PIXELS"))
+    expect run_command("--help").stdout
+      .contains(each("night SECONDS", "readout SECONDS", "slew PIXELS"))
   })
 }
 
@@ -276,5 +277,178 @@ test "a report under constraints is the model's" (drawn: Night, small: SmallCons
   with_tool(() => {
     expect run_command(drawn.options(), input: drawn.input(constraints))
       == CommandResult { stdout: drawn.report(constraints) }
+  })
+}
+
+test "a shorter candidate fills the end of the night" with scenarios {
+  given = """
+    sensor A 0 0 4 4
+    sensor B 6 0 4 4
+    target 0 0 10 4
+    depth 200
+    taken 0 0 60
+    candidate 2 0 100
+    candidate -2 0 100
+    candidate -2 0 30
+    night 170
+    readout 20
+    """
+
+  expected = """
+    Camera: 2 sensors, 32 live pixels
+    Target: 10 x 4 pixels, to a depth of 200 s
+
+    Coverage so far (1 exposure)
+      seconds  pixels    share
+            0       8   20.00%  thin
+           60      32   80.00%  thin
+          all      40  100.00%
+      Shortfall: 6,080 pixel-seconds
+
+    Plan (2 further shifts, 130 s)
+      step  dx  dy  wait  seconds  clock  removes  leaves   deep
+         1   2   0    20      100    120    2,400   3,680  0.00%
+         2  -2   0    20       30    170      720   2,960  0.00%
+      No candidate that would help fits in the 0 s left.
+
+    Coverage after the plan (3 exposures)
+      seconds  pixels    share
+           90      16   40.00%  thin
+          130       8   20.00%  thin
+          160      16   40.00%  thin
+          all      40  100.00%
+      Shortfall: 2,960 pixel-seconds
+
+    Remaining thin patches (5 rectangles, 40 pixels)
+      x  y  width  height  seconds  shortfall
+      0  0      2       4       90        880
+      6  0      2       4       90        880
+      4  0      2       4      130        560
+      2  0      2       4      160        320
+      8  0      2       4      160        320
+
+    """
+
+  with_tool(() => {
+    expect run_command("", input: given) == CommandResult { stdout: expected }
+  })
+}
+
+test "the telescope moves on from the last shift that was taken" with scenarios {
+  given = """
+    sensor A 0 0 4 4
+    column A 1
+    target 0 0 12 4
+    depth 10
+    taken 8 0 5
+    taken 0 0 5
+    candidate 4 0 10
+    candidate 8 0 10
+    candidate 1 1 10
+    candidate 3 0 10
+    night 33
+    readout 0.5
+    slew 3
+    """
+
+  expected = """
+    Camera: 1 sensor, 12 live pixels
+    Target: 12 x 4 pixels, to a depth of 10 s
+
+    Coverage so far (2 exposures)
+      seconds  pixels    share
+            0      24   50.00%  thin
+            5      24   50.00%  thin
+          all      48  100.00%
+      Shortfall: 360 pixel-seconds
+
+    Plan (2 further shifts, 20 s)
+      step  dx  dy   wait  seconds   clock  removes  leaves    deep
+         1   4   0  1.334       10  11.334      120     240  25.00%
+         2   8   0  1.334       10  22.668       60     180  50.00%
+      No candidate that would help fits in the 10.332 s left.
+
+    Coverage after the plan (4 exposures)
+      seconds  pixels    share
+            0      12   25.00%  thin
+            5      12   25.00%  thin
+           10      12   25.00%
+           15      12   25.00%
+          all      48  100.00%
+      Shortfall: 180 pixel-seconds
+
+    Remaining thin patches (5 rectangles, 24 pixels)
+      x  y  width  height  seconds  shortfall
+      1  0      1       4        0         40
+      2  0      2       4        5         40
+      5  0      1       4        0         40
+      9  0      1       4        0         40
+      0  0      1       4        5         20
+
+    """
+
+  with_tool(() => {
+    expect run_command("", input: given) == CommandResult { stdout: expected }
+  })
+}
+
+test "the first exposure of all needs no move, and a candidate that can't help isn't waited for"
+    with scenarios {
+  given = """
+    sensor A 100 50 2 2
+    target 0 0 3 5
+    depth 10
+    candidate -100 -50 10
+    candidate -99 -47 10
+    candidate 500 0 900
+    night 60
+    slew 2
+    """
+
+  expected = """
+    Camera: 1 sensor, 4 live pixels
+    Target: 3 x 5 pixels, to a depth of 10 s
+
+    Coverage so far (0 exposures)
+      seconds  pixels    share
+            0      15  100.00%  thin
+          all      15  100.00%
+      Shortfall: 150 pixel-seconds
+
+    Plan (2 further shifts, 20 s)
+      step    dx   dy  wait  seconds  clock  removes  leaves    deep
+         1  -100  -50     0       10     10       40     110  26.67%
+         2   -99  -47   1.5       10   21.5       40      70  53.33%
+      No candidate removes any more of the shortfall.
+
+    Coverage after the plan (2 exposures)
+      seconds  pixels    share
+            0       7   46.67%  thin
+           10       8   53.33%
+          all      15  100.00%
+      Shortfall: 70 pixel-seconds
+
+    Remaining thin patches (3 rectangles, 7 pixels)
+      x  y  width  height  seconds  shortfall
+      0  2      1       3        0         30
+      2  0      1       3        0         30
+      1  2      1       1        0         10
+
+    """
+
+  with_tool(() => {
+    expect run_command("", input: given) == CommandResult { stdout: expected }
+  })
+}
+
+test "a second night is refused, even in another file" with scenarios {
+  with_tool(() => {
+    scenarios.write_file(
+      "field.txt",
+      "sensor A 0 0 4 4\ntarget 0 0 4 4\ndepth 60\ncandidate 0 0 60\nnight 3600\n",
+    )
+    scenarios.write_file("tonight.txt", "readout 20\nnight 1800\n")
+    expect run_command("field.txt tonight.txt")
+      == CommandResult { exit_code: 1, stderr: "mosaic: tonight.txt:2: there's already a night\n" }
   })
 }

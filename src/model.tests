@@ -1,5 +1,6 @@
 // A slow, obvious version of the spec, which visits each pixel and calls none of the real code.
 import ./constraints { Constraints }
+import ./model_report { Scale }
 import ./sky { Camera, Exposure, Rect, Survey }
 
 pub fn has(rect: Rect, x: Int, y: Int) -> Bool {
@@ -62,10 +63,12 @@ pub fn gain(survey: Survey, exposures: [Exposure], next: Exposure) -> Int {
   shortfall(survey, exposures) - shortfall(survey, exposures + [next])
 }
 
-// Both exposures are at their real size, as the constraints are.
-pub fn wait(constraints: Constraints, last: Exposure?, next: Exposure) -> Int {
+// The constraints and the wait are in real units, and the exposures in the model's.
+pub fn wait(constraints: Constraints, before: [Exposure], shot: Exposure, scale: Scale) -> Int {
   var longest: Int = constraints.readout else 0
-  if constraints.slew is some(slew) and last is some(from) {
+  if constraints.slew is some(slew) and before.last() is some(last) {
+    from = scale.real(last)
+    next = scale.real(shot)
     for change in [next.dx - from.dx, from.dx - next.dx, next.dy - from.dy, from.dy - next.dy] {
       move = change * 1000 / slew + (if change * 1000 % slew > 0 { 1 } else { 0 })
       longest = max(longest, move)
@@ -81,13 +84,18 @@ pub fn plan(
   taken: [Exposure],
   candidates: [Exposure],
   limit: Int?,
+  constraints: Constraints = Constraints {},
+  scale: Scale = Scale {},
 ) -> List<(Int, Int)> {
-  var exposures = copy taken, chosen = List<(Int, Int)>()
+  var exposures = copy taken, chosen = List<(Int, Int)>(), clock = 0
   while limit != chosen.size {
-    var best = 0, most = 0
+    var best = 0, most = 0, best_end = 0
     for index, candidate in candidates {
       removed = gain(survey, exposures, candidate)
+      end = clock + wait(constraints, exposures, candidate, scale) + scale.real(candidate).duration
+      if constraints.night is some(night) and end > night { continue }
       if removed > most {
+        best_end = end
         best = index
         most = removed
       }
@@ -96,6 +104,7 @@ pub fn plan(
     if most == 0 { break }
     exposures.push(candidates[best])
     chosen.push((best, most))
+    clock = best_end
   }
 
   chosen

@@ -5,7 +5,7 @@ import ./sky { Exposure, Rect, Survey }
 
 // Each of the model's pixels stands for a block of `wide` by `tall` real ones, and each of its
 // units of time for `millis`. So a small model can check large numbers and fractions.
-pub data Scale { wide: Int, tall: Int, millis: Int }
+pub data Scale { wide: Int = 1, tall: Int = 1, millis: Int = 1 }
 
 fn Scale.pixels(self, count: Int) -> Int { count * @wide * @tall }
 pub fn Scale.seconds(self, time: Int) -> Text { decimal(time * @millis, has_commas: false) }
@@ -27,11 +27,12 @@ pub fn report(
   most_patches: Int,
   scale: Scale,
 ) -> Text {
-  chosen = model.plan(survey, taken, candidates, limit).map(((index, _)) => candidates[index])
+  chosen = model.plan(survey, taken, candidates, limit, constraints, scale)
+    .map(((index, _)) => candidates[index])
   var sections: List<Text> = [
     heading(survey, scale),
     areas("Coverage so far", survey, taken, scale),
-    plan(survey, taken, chosen, constraints, limit, scale),
+    plan(survey, taken, candidates, chosen, constraints, limit, scale),
   ]
 
   if chosen.size > 0 {
@@ -66,6 +67,7 @@ fn areas(title: Str, survey: Survey, exposures: [Exposure], scale: Scale) -> Tex
 fn plan(
   survey: Survey,
   taken: [Exposure],
+  candidates: [Exposure],
   chosen: [Exposure],
   constraints: Constraints,
   limit: Int?,
@@ -76,7 +78,7 @@ fn plan(
   ]
   var exposures = copy taken, clock = 0
   for next in chosen {
-    wait = model.wait(constraints, exposures.last().map(last => scale.real(last)), scale.real(next))
+    wait = model.wait(constraints, exposures, next, scale)
     clock += wait + scale.real(next).duration
     rows.push([
       "{rows.size}",
@@ -100,8 +102,11 @@ fn plan(
     "The whole target reaches the depth."
   } else if limit == chosen.size {
     "The plan stops at the limit of {counted(chosen.size, "shift")}."
-  } else {
+  } else if candidates.all(next => model.gain(survey, exposures, next) == 0) {
     "No candidate removes any more of the shortfall."
+  } else {
+    night = constraints.night else panic("with no night, every candidate fits")
+    "No candidate that would help fits in the {decimal(night - clock, has_commas: false)} s left."
   }
 
   time = scale.seconds(chosen.sum(next => Int(next.duration)))

@@ -2,7 +2,7 @@
 import ./constraints { Constraints, max_slew }
 import ./model_report { Scale }
 import ./samples { Brief, Near, Side, SmallExposure, SmallRect, rect, small_exposures }
-import ./sky { Camera, Rect, Survey }
+import ./sky { Camera, Rect, Survey, max_seconds }
 import ./writer
 
 // The sensors stand in a row, and may touch.
@@ -42,12 +42,20 @@ pub data Night {
   unit: Unit,
 }
 
+pub type Length = Int where 1 <= it <= 12
+pub type Nudge = Int where -1 <= it <= 1
+
 // Constraints of about the size of a night's own numbers, so that they often decide something. The
-// readout is in its units of time, and the slew is the number of its pixels in two of those.
-pub data SmallConstraints { readout: Brief?, slew: Side? }
+// night and the readout are in its units of time, and the slew is the number of its pixels in two
+// of those. The night is then moved by `nudge` milliseconds, so that a step may just fit or just
+// miss.
+pub data SmallConstraints { night: Length?, nudge: Nudge, readout: Brief?, slew: Side? }
 
 pub fn Night.constraints(self, small: SmallConstraints) -> Constraints {
   Constraints {
+    night: small.night.map(
+      units => (units * @unit.millis + small.nudge).clamp(1, max_seconds * 1000)
+    ),
     readout: small.readout.map(units => units * @unit.millis),
     slew: small.slew.map(pixels => (pixels * @zoom.wide * 500 / @unit.millis).clamp(1, max_slew)),
   }

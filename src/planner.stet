@@ -22,8 +22,8 @@ pub spec fn time_used(steps: [Step]) -> Int {
   steps.sum(step => step.wait + step.exposure.duration)
 }
 
-// The step is a candidate that helps, no candidate helps more, and no earlier one helps as much.
-// `clock` is the time that the plan has used before it.
+// The step is a candidate that fits and helps. Of those that fit, none helps more, and no earlier
+// one helps as much. `clock` is the time that the plan has used before it.
 pub spec fn is_best(
   survey: Survey,
   before: [Exposure],
@@ -36,14 +36,37 @@ pub spec fn is_best(
     and step.exposure == candidates[step.candidate]
     and step.wait == constraints.wait_between(before, step.exposure)
     and step.clock == clock + step.wait + step.exposure.duration
+    and constraints.has_time_for(before, clock, step.exposure)
     and step.gain == survey.gain(before, step.exposure)
     and step.gain > 0
-    and (every i in 0..candidates.size { survey.gain(before, candidates[i]) <= step.gain })
-    and (every i in 0..step.candidate { survey.gain(before, candidates[i]) < step.gain })
+    and (every i in 0..candidates.size {
+      if constraints.has_time_for(before, clock, candidates[i]) {
+        survey.gain(before, candidates[i]) <= step.gain
+      }
+    })
+    and (every i in 0..step.candidate {
+      if constraints.has_time_for(before, clock, candidates[i]) {
+        survey.gain(before, candidates[i]) < step.gain
+      }
+    })
 }
 
 pub spec fn none_helps(survey: Survey, before: [Exposure], candidates: [Exposure]) -> Bool {
   every i in 0..candidates.size { survey.gain(before, candidates[i]) <= 0 }
+}
+
+pub spec fn none_that_helps_fits(
+  survey: Survey,
+  before: [Exposure],
+  candidates: [Exposure],
+  constraints: Constraints,
+  clock: Int,
+) -> Bool {
+  every i in 0..candidates.size {
+    if constraints.has_time_for(before, clock, candidates[i]) {
+      survey.gain(before, candidates[i]) <= 0
+    }
+  }
 }
 
 // The time that has been spent with the telescope at the same shift as `next`.
@@ -51,7 +74,7 @@ pub spec fn time_at_shift(before: [Exposure], next: Exposure) -> Int {
   before.sum(each => if each.dx == next.dx and each.dy == next.dy { each.duration } else { 0 })
 }
 
-// Adds candidates to the coverage until none helps, or it has added `limit` of them.
+// Adds candidates to the coverage until none that fits helps, or it has added `limit` of them.
 pub fn plan(
   edit coverage: Coverage,
   candidates: [Exposure],
@@ -97,9 +120,19 @@ pub fn plan(
     )
   }
 
+  // The plan, with all its waits, never runs past the night.
+  claim if constraints.night is some(night) { time_used(result) <= night }
+
   // The plan keeps to the limit, and only stops short of it when nothing more can be gained.
   claim if limit is some(most) { result.size <= most }
-  claim limit == result.size or none_helps(coverage.survey, coverage.exposures, candidates)
+  claim limit == result.size
+    or none_that_helps_fits(
+      coverage.survey,
+      coverage.exposures,
+      candidates,
+      constraints,
+      time_used(result),
+    )
 
   // What the steps are said to remove is all that's removed.
   claim coverage.survey.shortfall(coverage.exposures)
@@ -129,10 +162,15 @@ fn best_step(
 ) -> Step? {
   claim match result {
     some(step) => is_best(coverage.survey, coverage.exposures, candidates, constraints, clock, step)
-    none => none_helps(coverage.survey, coverage.exposures, candidates)
+    none =>
+      none_that_helps_fits(coverage.survey, coverage.exposures, candidates, constraints, clock)
   }
 
-  gains = shortfall.gains(coverage, candidates)
+  var gains = shortfall.gains(coverage, candidates)
+  for index, next in candidates {
+    if not constraints.fits(coverage.exposures, clock, next) { gains[index] = 0 }
+  }
+
   best = try gains.find_max_by(gain => gain)
   if gains[best] <= 0 { return none }
 
@@ -145,6 +183,13 @@ fn best_step(
     wait,
     clock: clock + wait + exposure.duration,
   }
+}
+
+// Whether some candidate would help, if there were time for it.
+pub fn any_helps(coverage: Coverage, candidates: [Exposure]) -> Bool {
+  claim result == not none_helps(coverage.survey, coverage.exposures, candidates)
+
+  shortfall.gains(coverage, candidates).any(gain => gain > 0)
 }
 
 proof fn full_shift_gains_nothing(survey: Survey, before: [Exposure], next: Exposure) {

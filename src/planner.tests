@@ -7,9 +7,10 @@ fn choices(
   taken: [Exposure],
   candidates: [Exposure],
   limit: Size? = none,
+  constraints: Constraints = Constraints {},
 ) -> List<(Int, Int)> {
   var coverage = Coverage(survey, taken)
-  plan(edit coverage, candidates, Constraints {}, limit)
+  plan(edit coverage, candidates, constraints, limit)
     .map(step => (Int(step.candidate), Int(step.gain)))
 }
 
@@ -46,6 +47,18 @@ test "nothing is planned if nothing helps, or the limit is 0" {
   expect choices(row(5), [], [shot(4, 5), shot(-2, 5)]).is_empty()
   expect choices(row(5), [shot(0, 5), shot(2, 5)], [shot(1, 5)]).is_empty()
   expect choices(row(5), [], [shot(0, 5)], 0).is_empty()
+}
+
+test "a step takes the best candidate that fits, and those taken use none of the night" {
+  expect choices(row(9), [shot(9, 99)], [shot(0, 5), shot(2, 2)], constraints: Constraints {
+    night: 7,
+  }) == [(0, 10), (1, 4)]
+}
+
+test "a better candidate is passed over if it's too far away" {
+  constraints = Constraints { night: 1005, slew: 1 }
+  expect choices(row(5), [shot(0, 5)], [shot(2, 5), shot(1, 5)], constraints: constraints)
+    == [(1, 5)]
 }
 
 test "the plan is the model's" (

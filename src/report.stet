@@ -44,6 +44,8 @@ fn plan(schedule: Schedule) -> Text {
     :deep_enough => "The whole target reaches the depth."
     :at_limit => "The plan stops at the limit of {count.with_noun("shift")}."
     :nothing_helps => "No candidate removes any more of the shortfall."
+    :nothing_fits(time_left) =>
+      "No candidate that would help fits in the {seconds(time_left)} s left."
   }
 
   listing = if count == 0 { "" } else { step_table(schedule.rows) }

@@ -10,7 +10,7 @@ import ./sky { Exposure, Survey }
 // reached the depth. `deep` is none if there are no constraints.
 pub data Row { step: Step, leaves: i128, deep: Share? }
 
-pub type Ending = deep_enough | at_limit | nothing_helps
+pub type Ending = deep_enough | at_limit | nothing_helps | nothing_fits(time_left: Int)
 
 // `time` is that of the exposures, without the waits.
 pub data Schedule { rows: List<Row>, time: Int, ending: Ending }
@@ -27,6 +27,7 @@ pub spec fn Schedule.describes(
   limit: Size?,
 ) -> Bool {
   all = taken + @exposures()
+  used = planner.time_used(@steps())
   (every k in 0..@rows.size {
     before = all[..taken.size + k]
     after = all[..taken.size + k + 1]
@@ -42,6 +43,7 @@ pub spec fn Schedule.describes(
       }
   })
     and @time == @exposures().sum(exposure => exposure.duration)
+    and (if constraints.night is some(night) { used <= night })
     and (if limit is some(most) { @rows.size <= most })
     and match @ending {
       :deep_enough => survey.is_deep_enough(all)
@@ -50,6 +52,14 @@ pub spec fn Schedule.describes(
         not survey.is_deep_enough(all)
           and limit != @rows.size
           and planner.none_helps(survey, all, candidates)
+      }
+      :nothing_fits(time_left) => {
+        not survey.is_deep_enough(all)
+          and limit != @rows.size
+          and not planner.none_helps(survey, all, candidates)
+          and planner.none_that_helps_fits(survey, all, candidates, constraints, used)
+          and constraints.night is some(night)
+          and time_left == night - used
       }
     }
 }
@@ -88,6 +98,8 @@ pub fn make(
     :deep_enough
   } else if limit == steps.size {
     :at_limit
+  } else if constraints.night is some(night) and planner.any_helps(coverage, candidates) {
+    :nothing_fits(night - (steps.last()?.clock else 0))
   } else {
     :nothing_helps
   }

@@ -34,3 +34,12 @@ test "reaching the depth is said before the limit, and the limit before running 
   expect schedule_for([0], 3).ending == :nothing_helps
   expect schedule_for([], none).ending == :nothing_helps
 }
+
+test "running out of night is said last, and only if a candidate would help" {
+  short = Constraints { night: 7 }
+  expect schedule_for([0, 2], none, short).ending == :nothing_fits(1)
+  expect schedule_for([0, 2], none, Constraints { night: 2 }).ending == :nothing_fits(2)
+  expect schedule_for([0], none, short).ending == :nothing_helps
+  expect schedule_for([0, 2], 2, short).ending == :at_limit
+  expect schedule_for([0, 2], none, Constraints { night: 12 }).ending == :deep_enough
+}

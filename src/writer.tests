@@ -67,6 +67,7 @@ fn Style.exposure(self, shot: Exposure) -> List<Text> {
 
 fn Style.constraints(self, given: Constraints) -> List<List<Text>> {
   var lines = List<List<Text>>()
+  if given.night is some(night) { lines.push(["night", @time(night)]) }
   if given.readout is some(readout) { lines.push(["readout", @time(readout)]) }
   if given.slew is some(slew) { lines.push(["slew", @number(slew)]) }
   lines
@@ -87,7 +88,7 @@ pub data Script {
   target_at: u8,
   depth_at: u8,
   constraints: Constraints,
-  constraints_at: [u8; 2],
+  constraints_at: [u8; 3],
 }
 
 // A good input. `words` has each line's words, and `lines` has them as they're written.
