@@ -1,15 +1,26 @@
 // What the observer has to work within, and what that means for one more exposure.
-import ./sky { Exposure, Millis }
+import ./sky { Exposure, Millis, Rect, Survey }
 
 pub const max_slew = 1_000_000_000
 
 // How many pixels the telescope moves in a second.
 pub type Slew = Int where 1 <= it <= max_slew
 
-pub data Constraints { night: Millis? = none, readout: Millis? = none, slew: Slew? = none }
+// The share of the target that has to reach the depth, in hundredths of a percent.
+pub type Goal = Int where 1 <= it <= 10_000
+
+// How people write a goal. Its `units` are hundredths of a percent.
+pub type Percent = Decimal(2)
+
+pub data Constraints {
+  night: Millis? = none,
+  readout: Millis? = none,
+  slew: Slew? = none,
+  goal: Goal? = none,
+}
 
 pub fn Constraints.is_empty(self) -> Bool {
-  claim result == (@night is none and @readout is none and @slew is none)
+  claim result == (@night is none and @readout is none and @slew is none and @goal is none)
 
   self == Constraints {}
 }
@@ -54,4 +65,14 @@ pub fn Constraints.fits(self, before: [Exposure], clock: Int, next: Exposure) ->
 
   night = @night else return true
   clock + @wait(before, next) + next.duration <= night
+}
+
+pub spec fn Constraints.is_goal_met(self, survey: Survey, exposures: [Exposure]) -> Bool {
+  @goal is some(goal) and 10_000 * survey.deep_area(exposures) >= goal * survey.target.area()
+}
+
+// Whether `deep_area` of the target's pixels are enough. It's exact, unlike a printed share.
+pub fn Constraints.meets_goal(self, deep_area: Int, target: Rect) -> Bool {
+  goal = @goal else return false
+  i128(deep_area) * 10_000 >= i128(target.area()) * goal
 }

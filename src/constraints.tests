@@ -1,3 +1,4 @@
+import ./samples { rect }
 import ./sky { max_coordinate }
 
 fn at(dx: Int, dy: Int) -> Exposure { Exposure { dx, dy, duration: 1000 } }
@@ -27,4 +28,12 @@ test "an exposure may end just as the night does, but no later" {
   expect short.fits([], 2500, at(0, 0))
   expect not short.fits([], 2501, at(0, 0))
   expect Constraints { readout: 1500 }.fits([], 1 << 60, at(0, 0))
+}
+
+test "a goal is met by the exact count, even on the largest target" {
+  far = max_coordinate
+  whole = rect(-far, -far, 2 * far, 2 * far)
+  expect Constraints { goal: 9950 }.meets_goal(3_980_000_000_000_000_000, whole)
+  expect not Constraints { goal: 9950 }.meets_goal(3_979_999_999_999_999_999, whole)
+  expect not Constraints {}.meets_goal(whole.area(), whole)
 }

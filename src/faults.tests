@@ -61,7 +61,7 @@ pub fn bad_line(written: Written, fault: Fault, pick: u8) -> BadLine {
     :second_target => ("target 0 0 1 1", written.index_of("target") + 1, size, "already a target")
     :second_depth => ("depth 1", written.index_of("depth") + 1, size, "already a depth")
     :second_setting => {
-      given = ["depth", "night", "readout", "slew"].filter(keyword => written.has(keyword))
+      given = ["depth", "night", "readout", "slew", "goal"].filter(keyword => written.has(keyword))
       keyword = given[Int(pick) % given.size]
       ("{keyword} 1", written.index_of(keyword) + 1, size, "already a {keyword}")
     }

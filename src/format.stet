@@ -37,6 +37,7 @@ spec fn Draft.allows(self, words: [Str]) -> Bool {
     ["night", seconds] => @night is none and is_time(seconds)
     ["readout", seconds] => @readout is none and is_time(seconds)
     ["slew", pixels] => @slew is none and is_slew(pixels)
+    ["goal", percent] => @goal is none and is_goal(percent)
     else => false
   }
 }
@@ -53,6 +54,7 @@ spec fn Draft.records(self, before: Draft, words: [Str]) -> Bool {
     and (keyword == "night" or @night == before.night)
     and (keyword == "readout" or @readout == before.readout)
     and (keyword == "slew" or @slew == before.slew)
+    and (keyword == "goal" or @goal == before.goal)
     and match words {
       [] => true
       ["sensor", name, x, y, width, height] => {
@@ -89,6 +91,7 @@ spec fn Draft.records(self, before: Draft, words: [Str]) -> Bool {
       ["night", seconds] => @night is some(night) and millis_in(seconds) == night
       ["readout", seconds] => @readout is some(readout) and millis_in(seconds) == readout
       ["slew", pixels] => @slew is some(slew) and parsed_int(pixels) == slew
+      ["goal", percent] => @goal is some(goal) and hundredths_in(percent) == goal
       else => false
     }
 }
@@ -121,6 +124,7 @@ spec fn spells_exposure(dx: Str, dy: Str, seconds: Str, exposure: Exposure) -> B
 }
 
 spec fn millis_in(word: Str) -> Int? { Seconds.read(word)?.units }
+spec fn hundredths_in(word: Str) -> Int? { Percent.read(word)?.units }
 
 // The limits are written out, so that a slip in the code's constants can't change them too.
 spec fn is_time(word: Str) -> Bool {
@@ -134,6 +138,8 @@ spec fn is_shift(word: Str) -> Bool {
 spec fn is_slew(word: Str) -> Bool {
   parsed_int(word) is some(pixels) and 1 <= pixels <= 1_000_000_000
 }
+
+spec fn is_goal(word: Str) -> Bool { hundredths_in(word) is some(share) and 1 <= share <= 10_000 }
 
 spec fn is_rect(x: Str, y: Str, width: Str, height: Str) -> Bool {
   fits(x, width, -1_000_000_000, 1_000_000_000) and fits(y, height, -1_000_000_000, 1_000_000_000)

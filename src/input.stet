@@ -1,7 +1,7 @@
 // Reads the text that describes a camera, a target and the exposures. README.md has the format.
 part format
 
-import ./constraints { Constraints, Slew, max_slew }
+import ./constraints { Constraints, Goal, Percent, Slew, max_slew }
 import ./sky {
   Camera, Coordinate, Exposure, Millis, Rect, Seconds, Survey, max_coordinate, max_seconds,
 }
@@ -29,6 +29,7 @@ table Keyword | operands: Str {
   night       | "SECONDS"
   readout     | "SECONDS"
   slew        | "PIXELS"
+  goal        | "PERCENT"
 }
 
 // What the lines so far have said.
@@ -42,6 +43,7 @@ pub type Draft {
   night: Millis? = none,
   readout: Millis? = none,
   slew: Slew? = none,
+  goal: Goal? = none,
 }
   // No pixel is on two sensors, and each defect is on one sensor. So it can't kill another's
   // pixels.
@@ -56,7 +58,10 @@ pub fn Draft.new() -> Draft {
   claim result.sensors.is_empty() and result.defects.is_empty()
   claim result.target is none and result.depth is none
   claim result.taken.is_empty() and result.candidates.is_empty()
-  claim result.night is none and result.readout is none and result.slew is none
+  claim result.night is none
+    and result.readout is none
+    and result.slew is none
+    and result.goal is none
 
   Draft {}
 }
@@ -112,6 +117,10 @@ pub fn Draft.add_line(edit self, line: [u8]) {
       if @slew is not none { fail repeated(keyword) }
       @slew = read_slew(pixels)
     }
+    (:goal, [percent]) => {
+      if @goal is not none { fail repeated(keyword) }
+      @goal = read_goal(percent)
+    }
     else => fail Mistake { message: "expected `{keyword.name} {keyword.operands}`" }
   }
 }
@@ -129,6 +138,7 @@ pub fn Draft.finish(take self) -> Input {
       and result.constraints.night == (old self).night
       and result.constraints.readout == (old self).readout
       and result.constraints.slew == (old self).slew
+      and result.constraints.goal == (old self).goal
   }
 
   if @sensors.is_empty() { fail missing(:sensor) }
@@ -139,7 +149,7 @@ pub fn Draft.finish(take self) -> Input {
     survey: Survey { camera, target, depth },
     taken: @taken,
     candidates: @candidates,
-    constraints: Constraints { night: @night, readout: @readout, slew: @slew },
+    constraints: Constraints { night: @night, readout: @readout, slew: @slew, goal: @goal },
   }
 }
 
@@ -234,4 +244,11 @@ fn read_slew(word: Str) -> Slew {
   if word.to_int() is some(number) and Slew.of(number) is some(slew) { return slew }
   limit = max_slew.with_commas()
   fail Mistake { message: "`{word}` isn't a whole number of pixels a second from 1 to {limit}" }
+}
+
+fn read_goal(word: Str) -> Goal {
+  if Percent.read(word) is some(percent) and Goal.of(percent.units) is some(goal) { return goal }
+  fail Mistake {
+    message: "`{word}` isn't a percentage from 0.01 to 100, with at most 2 decimals and no % sign",
+  }
 }

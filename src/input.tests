@@ -26,6 +26,7 @@ const every_keyword = """
   night 3600
   readout 2.5
   slew 700
+  goal 99.5
   """
 
 test "every keyword is read, and defects move into the camera's coordinates" {
@@ -38,7 +39,7 @@ test "every keyword is read, and defects move into the camera's coordinates" {
     survey: Survey { camera, target: rect(-1, -2, 30, 40), depth: 90_500 },
     taken: [Exposure { dx: 0, dy: 0, duration: 30_000 }],
     candidates: [Exposure { dx: -3, dy: 4, duration: 1 }],
-    constraints: Constraints { night: 3_600_000, readout: 2500, slew: 700 },
+    constraints: Constraints { night: 3_600_000, readout: 2500, slew: 700, goal: 9950 },
   }
 }
 
@@ -69,13 +70,13 @@ test "a missing or repeated line is refused" {
   expect complaint("depth 1\ndepth 1") == "there's already a depth"
   expect complaint("target 0 0 1 1\ntarget 0 0 1 1") == "there's already a target"
 
-  keyword = each("night", "readout", "slew")
+  keyword = each("night", "readout", "slew", "goal")
   expect complaint("{keyword} 1\n{keyword} 1") == "there's already a {keyword}"
 }
 
 test "a line of the wrong shape is refused" {
   expect complaint("chip A")
-    == "`chip` isn't one of sensor, dead, column, target, depth, taken, candidate, night, readout, slew"
+    == "`chip` isn't one of sensor, dead, column, target, depth, taken, candidate, night, readout, slew, goal"
   expect complaint(each("taken 1 2", "taken 1 2 3 4")) == "expected `taken DX DY SECONDS`"
   var draft = Draft()
   expect draft.add_line([0xff]) fails Mistake { message: "the line isn't UTF-8" }
@@ -123,6 +124,12 @@ test "a slew is a whole number from 1 to 1,000,000,000" {
   slew = each("0", "-1", "1.5", "1e3", "1000000001")
   expect complaint("slew {slew}")
     == "`{slew}` isn't a whole number of pixels a second from 1 to 1,000,000,000"
+}
+
+test "a goal runs from 0.01 to 100, in steps of 0.01" {
+  goal = each("0", "-1", "0.005", "99.999", "100.01", "50%")
+  expect complaint("goal {goal}")
+    == "`{goal}` isn't a percentage from 0.01 to 100, with at most 2 decimals and no % sign"
 }
 
 test "any numbers are read or refused, with no panic" (

@@ -18,6 +18,7 @@ import ./results { Results }
 //   night SECONDS
 //   readout SECONDS
 //   slew PIXELS
+//   goal PERCENT
 data Options {
   files: List<cli.FileOrDash>,
   max_shifts: Size?,   // add at most N shifts

@@ -151,7 +151,7 @@ test "a missing file or an unknown option exits with 2" with scenarios {
 test "the help lists the optional lines" with scenarios {
   with_tool(() => {
     expect run_command("--help").stdout
-      .contains(each("night SECONDS", "readout SECONDS", "slew PIXELS"))
+      .contains(each("night SECONDS", "readout SECONDS", "slew PIXELS", "goal PERCENT"))
   })
 }
 
@@ -450,5 +450,142 @@ test "a second night is refused, even in another file" with scenarios {
     scenarios.write_file("tonight.txt", "readout 20\nnight 1800\n")
     expect run_command("field.txt tonight.txt")
       == CommandResult { exit_code: 1, stderr: "mosaic: tonight.txt:2: there's already a night\n" }
+  })
+}
+
+test "meeting the goal is said before the limit" with scenarios {
+  given = """
+    sensor A 0 0 4 4
+    sensor B 6 0 4 4
+    target 0 0 10 4
+    depth 60
+    candidate 0 0 60
+    candidate 2 0 60
+    goal 80
+    """
+
+  expected = """
+    Camera: 2 sensors, 32 live pixels
+    Target: 10 x 4 pixels, to a depth of 60 s
+
+    Coverage so far (0 exposures)
+      seconds  pixels    share
+            0      40  100.00%  thin
+          all      40  100.00%
+      Shortfall: 2,400 pixel-seconds
+
+    Plan (1 further shift, 60 s)
+      step  dx  dy  wait  seconds  clock  removes  leaves    deep
+         1   0   0     0       60     60    1,920     480  80.00%
+      The plan meets the goal of 80%.
+
+    Coverage after the plan (1 exposure)
+      seconds  pixels    share
+            0       8   20.00%  thin
+           60      32   80.00%
+          all      40  100.00%
+      Shortfall: 480 pixel-seconds
+
+    Remaining thin patches (1 rectangle, 8 pixels)
+      x  y  width  height  seconds  shortfall
+      4  0      2       4        0        480
+
+    """
+
+  with_tool(() => {
+    expect run_command("--max-shifts 1", input: given) == CommandResult { stdout: expected }
+  })
+}
+
+test "a share that only rounds to the goal doesn't meet it" with scenarios {
+  given = """
+    sensor A 0 0 1 1
+    target 0 0 3 1
+    depth 10
+    taken 0 0 10
+    candidate 1 0 10
+    candidate 2 0 10
+    goal 66.67
+    """
+
+  expected = """
+    Camera: 1 sensor, 1 live pixel
+    Target: 3 x 1 pixels, to a depth of 10 s
+
+    Coverage so far (1 exposure)
+      seconds  pixels    share
+            0       2   66.67%  thin
+           10       1   33.33%
+          all       3  100.00%
+      Shortfall: 20 pixel-seconds
+
+    Plan (2 further shifts, 20 s)
+      step  dx  dy  wait  seconds  clock  removes  leaves     deep
+         1   1   0     0       10     10       10      10   66.67%
+         2   2   0     0       10     20       10       0  100.00%
+      The whole target reaches the depth.
+
+    Coverage after the plan (3 exposures)
+      seconds  pixels    share
+           10       3  100.00%
+          all       3  100.00%
+      Shortfall: 0 pixel-seconds
+
+    No thin patches remain.
+
+    """
+
+  with_tool(() => {
+    expect run_command("", input: given) == CommandResult { stdout: expected }
+  })
+}
+
+test "a goal that's already met needs no plan" with scenarios {
+  given = """
+    sensor A 0 0 4 4
+    sensor B 6 0 4 4
+    target 0 0 10 4
+    depth 60
+    taken 0 0 60
+    candidate 2 0 60
+    night 1
+    goal 79.5
+    """
+
+  expected = """
+    Camera: 2 sensors, 32 live pixels
+    Target: 10 x 4 pixels, to a depth of 60 s
+
+    Coverage so far (1 exposure)
+      seconds  pixels    share
+            0       8   20.00%  thin
+           60      32   80.00%
+          all      40  100.00%
+      Shortfall: 480 pixel-seconds
+
+    Plan (0 further shifts, 0 s)
+      The plan meets the goal of 79.5%.
+
+    Remaining thin patches (1 rectangle, 8 pixels)
+      x  y  width  height  seconds  shortfall
+      4  0      2       4        0        480
+
+    """
+
+  with_tool(() => {
+    expect run_command("", input: given) == CommandResult { stdout: expected }
+  })
+}
+
+test "a goal above 100 is refused with its line" with scenarios {
+  with_tool(() => {
+    scenarios.write_file(
+      "field.txt",
+      "sensor A 0 0 4 4\ntarget 0 0 4 4\ndepth 60\ncandidate 0 0 60\nslew 500\ngoal 100.01\n",
+    )
+    expect run_command("field.txt") == CommandResult {
+      exit_code: 1,
+      stderr: "mosaic: field.txt:6: `100.01` isn't a percentage from 0.01 to 100, with at most 2 decimals and no % sign\n",
+    }
   })
 }

@@ -78,6 +78,11 @@ pub fn wait(constraints: Constraints, before: [Exposure], shot: Exposure, scale:
   longest
 }
 
+pub fn meets_goal(constraints: Constraints, survey: Survey, exposures: [Exposure]) -> Bool {
+  constraints.goal is some(goal)
+    and deep_area(survey, exposures) * 10_000 / pixels(survey, exposures).size >= goal
+}
+
 // The index of each chosen candidate, with the shortfall that it removes.
 pub fn plan(
   survey: Survey,
@@ -88,7 +93,7 @@ pub fn plan(
   scale: Scale = Scale {},
 ) -> List<(Int, Int)> {
   var exposures = copy taken, chosen = List<(Int, Int)>(), clock = 0
-  while limit != chosen.size {
+  while limit != chosen.size and not meets_goal(constraints, survey, exposures) {
     var best = 0, most = 0, best_end = 0
     for index, candidate in candidates {
       removed = gain(survey, exposures, candidate)

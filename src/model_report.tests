@@ -100,6 +100,8 @@ fn plan(
 
   ending = if model.pixels(survey, exposures).all(pixel => pixel.total >= survey.depth) {
     "The whole target reaches the depth."
+  } else if constraints.goal is some(goal) and model.meets_goal(constraints, survey, exposures) {
+    "The plan meets the goal of {decimal(goal * 10, has_commas: false)}%."
   } else if limit == chosen.size {
     "The plan stops at the limit of {counted(chosen.size, "shift")}."
   } else if candidates.all(next => model.gain(survey, exposures, next) == 0) {

@@ -46,18 +46,26 @@ pub type Length = Int where 1 <= it <= 12
 pub type Nudge = Int where -1 <= it <= 1
 
 // Constraints of about the size of a night's own numbers, so that they often decide something. The
-// night and the readout are in its units of time, and the slew is the number of its pixels in two
-// of those. The night is then moved by `nudge` milliseconds, so that a step may just fit or just
-// miss.
-pub data SmallConstraints { night: Length?, nudge: Nudge, readout: Brief?, slew: Side? }
+// night and the readout are in its units of time, the slew is the number of its pixels in two of
+// those, and the goal is a number of its pixels. `nudge` moves the night and the goal by their
+// least step, so that they may just be met or just be missed.
+pub data SmallConstraints {
+  night: Length?,
+  nudge: Nudge,
+  readout: Brief?,
+  slew: Side?,
+  goal: Length?,
+}
 
 pub fn Night.constraints(self, small: SmallConstraints) -> Constraints {
+  area = @target.width * @target.height
   Constraints {
     night: small.night.map(
       units => (units * @unit.millis + small.nudge).clamp(1, max_seconds * 1000)
     ),
     readout: small.readout.map(units => units * @unit.millis),
     slew: small.slew.map(pixels => (pixels * @zoom.wide * 500 / @unit.millis).clamp(1, max_slew)),
+    goal: small.goal.map(pixels => (pixels * 10_000 / area + small.nudge).clamp(1, 10_000)),
   }
 }
 

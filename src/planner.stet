@@ -6,8 +6,8 @@ import ./shortfall
 import ./sky { Exposure, Survey }
 
 // `candidate` is the exposure's index among the candidates, and `gain` is the shortfall it removes.
-// `clock` and `deep_area` are as the exposure ends. `deep_area` takes a sweep, so it's only counted
-// if there are constraints.
+// `clock` and `deep_area` are as the exposure ends. `deep_area` is none if there are no
+// constraints.
 pub data Step {
   candidate: Size,
   exposure: Exposure,
@@ -74,7 +74,8 @@ pub spec fn time_at_shift(before: [Exposure], next: Exposure) -> Int {
   before.sum(each => if each.dx == next.dx and each.dy == next.dy { each.duration } else { 0 })
 }
 
-// Adds candidates to the coverage until none that fits helps, or it has added `limit` of them.
+// Adds candidates to the coverage until the goal is met, it has added `limit` of them, or none that
+// fits helps.
 pub fn plan(
   edit coverage: Coverage,
   candidates: [Exposure],
@@ -123,9 +124,19 @@ pub fn plan(
   // The plan, with all its waits, never runs past the night.
   claim if constraints.night is some(night) { time_used(result) <= night }
 
-  // The plan keeps to the limit, and only stops short of it when nothing more can be gained.
+  // No step is taken once the goal is met.
+  claim every k in 0..result.size {
+    not constraints.is_goal_met(
+      coverage.survey,
+      coverage.exposures[..(old coverage.exposures).size + k],
+    )
+  }
+
+  // The plan keeps to the limit, and only stops short of it at the goal, or when nothing more can
+  // be gained in the time that's left.
   claim if limit is some(most) { result.size <= most }
   claim limit == result.size
+    or constraints.is_goal_met(coverage.survey, coverage.exposures)
     or none_that_helps_fits(
       coverage.survey,
       coverage.exposures,
@@ -139,19 +150,26 @@ pub fn plan(
     == coverage.survey.shortfall(old coverage.exposures) - result.sum(step => step.gain)
 
   var steps = List<Step>(), clock = 0
+  var deep_area = deep_area_if_needed(coverage, constraints)
   while limit != steps.size {
     decreases coverage.survey.shortfall(coverage.exposures)
     invariant coverage.survey.shortfall(coverage.exposures)
       == coverage.survey.shortfall(old coverage.exposures) - steps.sum(step => step.gain)
 
-    var step = best_step(coverage, candidates, constraints, clock) else break
+    if deep_area is some(area) and constraints.meets_goal(area, coverage.survey.target) { break }
+    step = best_step(coverage, candidates, constraints, clock) else break
     coverage.add(step.exposure)
-    if not constraints.is_empty() { step.deep_area = levels.deep_area(coverage) }
+    deep_area = deep_area_if_needed(coverage, constraints)
     clock = step.clock
-    steps.push(step)
+    steps.push(Step { ..step, deep_area })
   }
 
   steps
+}
+
+// Counting takes a sweep, and a plan with no constraints has no use for it.
+fn deep_area_if_needed(coverage: Coverage, constraints: Constraints) -> Int? {
+  if constraints.is_empty() { none } else { levels.deep_area(coverage) }
 }
 
 fn best_step(

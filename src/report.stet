@@ -1,6 +1,7 @@
 // Puts the results into words and tables.
 import unicode
 import ./areas { Areas, Share }
+import ./constraints { Percent }
 import ./results { Results }
 import ./schedule { Row, Schedule }
 import ./sky { Seconds }
@@ -42,6 +43,8 @@ fn plan(schedule: Schedule) -> Text {
   count = schedule.rows.size
   ending = match schedule.ending {
     :deep_enough => "The whole target reaches the depth."
+    :goal_met(goal) =>
+      "The plan meets the goal of {Percent.units(goal).text().without_trailing_zeros()}%."
     :at_limit => "The plan stops at the limit of {count.with_noun("shift")}."
     :nothing_helps => "No candidate removes any more of the shortfall."
     :nothing_fits(time_left) =>

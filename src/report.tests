@@ -23,3 +23,9 @@ test "any time or shortfall is printed as the model prints it" (time: Size, pixe
   amount = i128(time) * pixels
   expect pixel_seconds(amount) == model_report.decimal(amount, has_commas: true)
 }
+
+test "a goal has no trailing zeros" {
+  (goal, text) = each((1, "0.01"), (1000, "10"), (9950, "99.5"))
+  expect plan(Schedule { rows: [], time: 0, ending: :goal_met(goal) })
+    .ends_with("the goal of {text}%.\n")
+}

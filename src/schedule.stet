@@ -1,7 +1,8 @@
 // Works out everything that's said about a plan, so that the report only has to print it.
 import ./areas { Share }
-import ./constraints { Constraints }
+import ./constraints { Constraints, Goal }
 import ./coverage { Coverage }
+import ./levels
 import ./planner { Step }
 import ./shortfall
 import ./sky { Exposure, Survey }
@@ -10,7 +11,12 @@ import ./sky { Exposure, Survey }
 // reached the depth. `deep` is none if there are no constraints.
 pub data Row { step: Step, leaves: i128, deep: Share? }
 
-pub type Ending = deep_enough | at_limit | nothing_helps | nothing_fits(time_left: Int)
+pub type Ending =
+  | deep_enough
+  | goal_met(Goal)
+  | at_limit
+  | nothing_helps
+  | nothing_fits(time_left: Int)
 
 // `time` is that of the exposures, without the waits.
 pub data Schedule { rows: List<Row>, time: Int, ending: Ending }
@@ -28,11 +34,13 @@ pub spec fn Schedule.describes(
 ) -> Bool {
   all = taken + @exposures()
   used = planner.time_used(@steps())
+  is_unfinished = not survey.is_deep_enough(all) and not constraints.is_goal_met(survey, all)
   (every k in 0..@rows.size {
     before = all[..taken.size + k]
     after = all[..taken.size + k + 1]
     clock = planner.time_used(@steps()[..k])
     planner.is_best(survey, before, candidates, constraints, clock, @rows[k].step)
+      and not constraints.is_goal_met(survey, before)
       and @rows[k].leaves == survey.shortfall(after)
       and match @rows[k].deep {
         some(share) => {
@@ -47,14 +55,17 @@ pub spec fn Schedule.describes(
     and (if limit is some(most) { @rows.size <= most })
     and match @ending {
       :deep_enough => survey.is_deep_enough(all)
-      :at_limit => not survey.is_deep_enough(all) and limit == @rows.size
-      :nothing_helps => {
+      :goal_met(goal) => {
         not survey.is_deep_enough(all)
-          and limit != @rows.size
-          and planner.none_helps(survey, all, candidates)
+          and constraints.is_goal_met(survey, all)
+          and constraints.goal == goal
+      }
+      :at_limit => is_unfinished and limit == @rows.size
+      :nothing_helps => {
+        is_unfinished and limit != @rows.size and planner.none_helps(survey, all, candidates)
       }
       :nothing_fits(time_left) => {
-        not survey.is_deep_enough(all)
+        is_unfinished
           and limit != @rows.size
           and not planner.none_helps(survey, all, candidates)
           and planner.none_that_helps_fits(survey, all, candidates, constraints, used)
@@ -96,6 +107,9 @@ pub fn make(
   proof no_shortfall_is_deep_enough(coverage.survey, coverage.exposures)
   ending: Ending = if lacking == 0 {
     :deep_enough
+  } else if constraints.goal is some(goal)
+      and constraints.meets_goal(levels.deep_area(coverage), coverage.survey.target) {
+    :goal_met(goal)
   } else if limit == steps.size {
     :at_limit
   } else if constraints.night is some(night) and planner.any_helps(coverage, candidates) {

@@ -43,3 +43,11 @@ test "running out of night is said last, and only if a candidate would help" {
   expect schedule_for([0, 2], 2, short).ending == :at_limit
   expect schedule_for([0, 2], none, Constraints { night: 12 }).ending == :deep_enough
 }
+
+test "the plan stops as soon as the goal is met, and only reaching the depth is said before that" {
+  half = schedule_for([0, 2], each(none, 3), Constraints { goal: 5000, night: each(none, 9) })
+  expect half.rows.size == 3 and half.ending == :goal_met(5000)
+  expect schedule_for([0, 2], 3, Constraints { goal: 5001 }).ending == :at_limit
+  expect schedule_for([0], none, Constraints { goal: 5001 }).ending == :nothing_helps
+  expect schedule_for([0, 2], none, Constraints { goal: each(5001, 10_000) }).ending == :deep_enough
+}

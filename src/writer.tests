@@ -56,10 +56,12 @@ fn Style.rect(self, rect: Rect) -> List<Text> {
   @numbers([rect.left, rect.bottom, rect.right - rect.left, rect.top - rect.bottom])
 }
 
-fn Style.time(self, millis: Int) -> Text {
-  full = "{@number(millis / 1000)}.{(millis % 1000).zero_pad(3)}"
+fn Style.thousandths(self, count: Int) -> Text {
+  full = "{@number(count / 1000)}.{(count % 1000).zero_pad(3)}"
   if @has_zeros { full } else { full.without_trailing_zeros() }
 }
+
+fn Style.time(self, millis: Int) -> Text { @thousandths(millis) }
 
 fn Style.exposure(self, shot: Exposure) -> List<Text> {
   [@number(shot.dx), @number(shot.dy), @time(shot.duration)]
@@ -70,6 +72,7 @@ fn Style.constraints(self, given: Constraints) -> List<List<Text>> {
   if given.night is some(night) { lines.push(["night", @time(night)]) }
   if given.readout is some(readout) { lines.push(["readout", @time(readout)]) }
   if given.slew is some(slew) { lines.push(["slew", @number(slew)]) }
+  if given.goal is some(goal) { lines.push(["goal", @thousandths(goal * 10)]) }
   lines
 }
 
@@ -88,7 +91,7 @@ pub data Script {
   target_at: u8,
   depth_at: u8,
   constraints: Constraints,
-  constraints_at: [u8; 3],
+  constraints_at: [u8; 4],
 }
 
 // A good input. `words` has each line's words, and `lines` has them as they're written.
