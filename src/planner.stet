@@ -17,6 +17,9 @@ pub data Step {
   deep_area: Int? = none,
 }
 
+// `is_out_of_time` means that it ended because no candidate that would help fits.
+pub data Plan { steps: List<Step>, is_out_of_time: Bool }
+
 // The time that these steps take, with their waits.
 pub spec fn time_used(steps: [Step]) -> Int {
   steps.sum(step => step.wait + step.exposure.duration)
@@ -81,28 +84,28 @@ pub fn plan(
   candidates: [Exposure],
   constraints: Constraints,
   limit: Size?,
-) -> List<Step> {
+) -> Plan {
   // Even with no limit it ends, since each step removes some of a shortfall that can't go below 0.
   claim terminates
 
   claim coverage.survey == old coverage.survey
-  claim coverage.exposures == old coverage.exposures + result.map(step => step.exposure)
+  claim coverage.exposures == old coverage.exposures + result.steps.map(step => step.exposure)
 
   // Each step is the best, given what was taken and the steps before it.
-  claim every k in 0..result.size {
+  claim every k in 0..result.steps.size {
     is_best(
       coverage.survey,
       coverage.exposures[..(old coverage.exposures).size + k],
       candidates,
       constraints,
-      time_used(result[..k]),
-      result[k],
+      time_used(result.steps[..k]),
+      result.steps[k],
     )
   }
 
-  claim every k in 0..result.size {
+  claim every k in 0..result.steps.size {
     after = coverage.exposures[..(old coverage.exposures).size + k + 1]
-    match result[k].deep_area {
+    match result.steps[k].deep_area {
       some(area) => not constraints.is_empty() and area == coverage.survey.deep_area(after)
       none => constraints.is_empty()
     }
@@ -110,22 +113,22 @@ pub fn plan(
 
   // No night is wasted on a shift that has already had the whole depth. So a candidate is used at
   // most `depth / duration` times, rounded up.
-  claim every k in 0..result.size {
-    time_at_shift(coverage.exposures[..(old coverage.exposures).size + k], result[k].exposure)
+  claim every k in 0..result.steps.size {
+    time_at_shift(coverage.exposures[..(old coverage.exposures).size + k], result.steps[k].exposure)
       < coverage.survey.depth
   } by {
     full_shift_gains_nothing(
       coverage.survey,
       coverage.exposures[..(old coverage.exposures).size + k],
-      result[k].exposure,
+      result.steps[k].exposure,
     )
   }
 
   // The plan, with all its waits, never runs past the night.
-  claim if constraints.night is some(night) { time_used(result) <= night }
+  claim if constraints.night is some(night) { time_used(result.steps) <= night }
 
   // No step is taken once the goal is met.
-  claim every k in 0..result.size {
+  claim every k in 0..result.steps.size {
     not constraints.is_goal_met(
       coverage.survey,
       coverage.exposures[..(old coverage.exposures).size + k],
@@ -134,20 +137,20 @@ pub fn plan(
 
   // The plan keeps to the limit, and only stops short of it at the goal, or when nothing more can
   // be gained in the time that's left.
-  claim if limit is some(most) { result.size <= most }
-  claim limit == result.size
+  claim if limit is some(most) { result.steps.size <= most }
+  claim limit == result.steps.size
     or constraints.is_goal_met(coverage.survey, coverage.exposures)
-    or none_that_helps_fits(
+    or (none_that_helps_fits(
       coverage.survey,
       coverage.exposures,
       candidates,
       constraints,
-      time_used(result),
-    )
+      time_used(result.steps),
+    ) and result.is_out_of_time == not none_helps(coverage.survey, coverage.exposures, candidates))
 
   // What the steps are said to remove is all that's removed.
   claim coverage.survey.shortfall(coverage.exposures)
-    == coverage.survey.shortfall(old coverage.exposures) - result.sum(step => step.gain)
+    == coverage.survey.shortfall(old coverage.exposures) - result.steps.sum(step => step.gain)
 
   var steps = List<Step>(), clock = 0
   var deep_area = deep_area_if_needed(coverage, constraints)
@@ -157,14 +160,17 @@ pub fn plan(
       == coverage.survey.shortfall(old coverage.exposures) - steps.sum(step => step.gain)
 
     if deep_area is some(area) and constraints.meets_goal(area, coverage.survey.target) { break }
-    step = best_step(coverage, candidates, constraints, clock) else break
+    gains = shortfall.gains(coverage, candidates)
+    step = best_step(coverage, candidates, gains, constraints, clock)
+      else return Plan { steps, is_out_of_time: gains.any(gain => gain > 0) }
+
     coverage.add(step.exposure)
     deep_area = deep_area_if_needed(coverage, constraints)
     clock = step.clock
     steps.push(Step { ..step, deep_area })
   }
 
-  steps
+  Plan { steps, is_out_of_time: false }
 }
 
 // Counting takes a sweep, and a plan with no constraints has no use for it.
@@ -175,39 +181,33 @@ fn deep_area_if_needed(coverage: Coverage, constraints: Constraints) -> Int? {
 fn best_step(
   coverage: Coverage,
   candidates: [Exposure],
+  gains: [i128],
   constraints: Constraints,
   clock: Int,
 ) -> Step? {
+  proved require gains.size == candidates.size
+  proved require every i in 0..candidates.size {
+    gains[i] == coverage.survey.gain(coverage.exposures, candidates[i])
+  }
+
   claim match result {
     some(step) => is_best(coverage.survey, coverage.exposures, candidates, constraints, clock, step)
     none =>
       none_that_helps_fits(coverage.survey, coverage.exposures, candidates, constraints, clock)
   }
 
-  var gains = shortfall.gains(coverage, candidates)
-  for index, next in candidates {
-    if not constraints.fits(coverage.exposures, clock, next) { gains[index] = 0 }
+  var best: Size = 0, most: i128 = 0
+  for index, gain in gains {
+    if gain > most and constraints.fits(coverage.exposures, clock, candidates[index]) {
+      best = index
+      most = gain
+    }
   }
 
-  best = try gains.find_max_by(gain => gain)
-  if gains[best] <= 0 { return none }
-
+  if most == 0 { return none }
   exposure = candidates[best]
   wait = constraints.wait(coverage.exposures, exposure)
-  Step {
-    candidate: best,
-    exposure,
-    gain: gains[best],
-    wait,
-    clock: clock + wait + exposure.duration,
-  }
-}
-
-// Whether some candidate would help, if there were time for it.
-pub fn any_helps(coverage: Coverage, candidates: [Exposure]) -> Bool {
-  claim result == not none_helps(coverage.survey, coverage.exposures, candidates)
-
-  shortfall.gains(coverage, candidates).any(gain => gain > 0)
+  Step { candidate: best, exposure, gain: most, wait, clock: clock + wait + exposure.duration }
 }
 
 proof fn full_shift_gains_nothing(survey: Survey, before: [Exposure], next: Exposure) {

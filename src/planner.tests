@@ -10,7 +10,7 @@ fn choices(
   constraints: Constraints = Constraints {},
 ) -> List<(Int, Int)> {
   var coverage = Coverage(survey, taken)
-  plan(edit coverage, candidates, constraints, limit)
+  plan(edit coverage, candidates, constraints, limit).steps
     .map(step => (Int(step.candidate), Int(step.gain)))
 }
 

@@ -115,7 +115,9 @@ fn thin_patches(results: Results, most: Size) -> Text {
 
 fn table(rows: [List<Text>]) -> Text {
   aligned = unicode.format_table(rows, List.filled(rows[0].size, unicode.Align.right))
-  aligned.lines().map(row => "  {row}\n").join("")
+  var indented = ""
+  for row in aligned.lines() { indented.add("  {row}\n") }
+  indented
 }
 
 fn seconds(millis: Int) -> Text { Seconds.units(millis).text().without_trailing_zeros() }

@@ -3,7 +3,7 @@ import ./areas { Share }
 import ./constraints { Constraints, Goal }
 import ./coverage { Coverage }
 import ./levels
-import ./planner { Step }
+import ./planner { Plan, Step }
 import ./shortfall
 import ./sky { Exposure, Survey }
 
@@ -88,7 +88,7 @@ pub fn make(
 
   spec taken = coverage.exposures
   var lacking = shortfall.remaining(coverage), rows = List<Row>()
-  steps = planner.plan(edit coverage, candidates, constraints, limit)
+  Plan { steps, is_out_of_time } = planner.plan(edit coverage, candidates, constraints, limit)
   for k, step in steps {
     invariant rows.map(row => row.step) == steps[..k]
     invariant lacking == coverage.survey.shortfall(coverage.exposures[..taken.size + k])
@@ -112,7 +112,7 @@ pub fn make(
     :goal_met(goal)
   } else if limit == steps.size {
     :at_limit
-  } else if constraints.night is some(night) and planner.any_helps(coverage, candidates) {
+  } else if constraints.night is some(night) and is_out_of_time {
     :nothing_fits(night - (steps.last()?.clock else 0))
   } else {
     :nothing_helps
