@@ -103,10 +103,15 @@ pub fn plan(
     )
   }
 
+  // Under constraints, each step has the count of the pixels that are deep enough after it.
   claim every k in 0..result.steps.size {
     after = coverage.exposures[..(old coverage.exposures).size + k + 1]
     match result.steps[k].deep_area {
-      some(area) => not constraints.is_empty() and area == coverage.survey.deep_area(after)
+      some(area) => {
+        not constraints.is_empty()
+          and area == coverage.survey.deep_area(after)
+          and 0 <= area <= coverage.survey.target.area()
+      }
       none => constraints.is_empty()
     }
   }
@@ -158,6 +163,9 @@ pub fn plan(
     decreases coverage.survey.shortfall(coverage.exposures)
     invariant coverage.survey.shortfall(coverage.exposures)
       == coverage.survey.shortfall(old coverage.exposures) - steps.sum(step => step.gain)
+    invariant clock == time_used(steps)
+    invariant if deep_area is some(area) { area == coverage.survey.deep_area(coverage.exposures) }
+    invariant (deep_area is none) == constraints.is_empty()
 
     if deep_area is some(area) and constraints.meets_goal(area, coverage.survey.target) { break }
     gains = shortfall.gains(coverage, candidates)

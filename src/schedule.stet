@@ -11,6 +11,20 @@ import ./sky { Exposure, Survey }
 // reached the depth. `deep` is none if there are no constraints.
 pub data Row { step: Step, leaves: i128, deep: Share? }
 
+pub spec fn Row.shows_deep(
+  self,
+  survey: Survey,
+  after: [Exposure],
+  constraints: Constraints,
+) -> Bool {
+  match @deep {
+    some(share) => {
+      not constraints.is_empty() and share.describes(survey.deep_area(after), survey.target.area())
+    }
+    none => constraints.is_empty()
+  }
+}
+
 pub type Ending =
   | deep_enough
   | goal_met(Goal)
@@ -42,13 +56,7 @@ pub spec fn Schedule.describes(
     planner.is_best(survey, before, candidates, constraints, clock, @rows[k].step)
       and not constraints.is_goal_met(survey, before)
       and @rows[k].leaves == survey.shortfall(after)
-      and match @rows[k].deep {
-        some(share) => {
-          not constraints.is_empty()
-            and share.describes(survey.deep_area(after), survey.target.area())
-        }
-        none => constraints.is_empty()
-      }
+      and @rows[k].shows_deep(survey, after, constraints)
   })
     and @time == @exposures().sum(exposure => exposure.duration)
     and (if constraints.night is some(night) { used <= night })
@@ -94,6 +102,10 @@ pub fn make(
     invariant lacking == coverage.survey.shortfall(coverage.exposures[..taken.size + k])
     invariant every j in 0..k {
       rows[j].leaves == coverage.survey.shortfall(coverage.exposures[..taken.size + j + 1])
+    }
+
+    invariant every j in 0..k {
+      rows[j].shows_deep(coverage.survey, coverage.exposures[..taken.size + j + 1], constraints)
     }
 
     prove coverage.exposures[..taken.size + k + 1]
