@@ -1,5 +1,5 @@
 #!/bin/sh
-# Runs an input with very many lines of each kind, and one with a long plan. Each takes a second at
+# Runs an input with very many lines of each kind, and two with long plans. Each takes a second at
 # most, and would pass its limit if every line caused a sweep over all the earlier ones.
 set -eu
 
@@ -45,5 +45,9 @@ check 'candidates' ' 1 199999 0 1 1 0' '
 
 check 'steps' 'Plan (200,000 further shifts, 200 s)' '
   print "sensor A 0 0 1 1\ntarget 0 0 1 1\ndepth 200\ncandidate 0 0 0.001"'
+
+check 'steps in a night' ' 150000 0 0 0.001 0.001 300 0.001 50 0.00%' '
+  print "sensor A 0 0 1 1\ntarget 0 0 1 1\ndepth 200\ncandidate 0 0 0.001"
+  print "night 300\nreadout 0.001\nslew 1\ngoal 100"'
 
 exit $failed

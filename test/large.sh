@@ -44,3 +44,32 @@ tr -d , < out | awk '
     check("shortfall of the patches", patch_lacking, lacking["after"])
     exit failed
   }'
+
+# The same camera in a night of 1,000 s. Each wait is worked out again from the shifts, in
+# milliseconds, starting at the last one taken. The last step's share has to agree with the areas.
+printf 'night 1000\nreadout 8\nslew 30\ngoal 99.5\n' | "$PROGRAM" input - > out
+
+tr -d ,% < out | awk -v x=172 -v y=-92 '
+  function check(what, found, expected) {
+    if (found != expected) { printf "%s: %.0f, not %.0f\n", what, found, expected; failed = 1 }
+  }
+  function max(a, b) { return a > b ? a : b }
+  function millis(seconds) { return int(seconds * 1000 + 0.5) }
+  /^[A-Z]/ { section = $1 == "Coverage" ? $2 : $1 }
+  /No candidate that would help fits/ { left = millis($9) }
+  $1 !~ /^-?[0-9]+$/ { next }
+  section == "Plan" {
+    pixels = max(max($2 - x, x - $2), max($3 - y, y - $3))
+    wait = max(8000, int((pixels * 1000 + 29) / 30))
+    clock += wait + 90000
+    check("wait " $1, millis($4), wait)
+    check("clock " $1, millis($6), clock)
+    x = $2; y = $3; share = $9
+  }
+  section == "after" && $1 >= 540 { deep += $2 }
+  END {
+    check("time used and left", clock + left, 1000000)
+    check("no time for an exposure on the spot", left < 98000, 1)
+    check("deep share", int(share * 100 + 0.5), int(deep * 10000 / (24000 * 27000) + 0.5))
+    exit failed
+  }'
