@@ -1,7 +1,7 @@
 # Notes
 
 ## Open questions about the spec
-None. The owner has settled the earlier ones, and the answers are among the rules below.
+None. The owner has settled the earlier ones, and the answers are below and in README.md.
 
 ## Rules that must always hold
 1. The areas at all exposure totals add up exactly to my target's area.
@@ -27,7 +27,9 @@ None. The owner has settled the earlier ones, and the answers are among the rule
   U+2029) is refused, even if that's in a comment.
 - A byte-order mark is skipped at the start of each file, but not in the middle, where `cat` may
   leave one. A keyword that follows it there is refused.
-- A time may have an exponent, as in `1.5e3`. A number of pixels may not, and neither has commas.
+- A time or a goal may have an exponent, as in `1.5e3`. A slew or another number of pixels may not,
+  and none of them has commas.
+- `readout 0` and `night 0` are refused, like any time of 0. For no readout, leave the line out.
 - Each `taken` line counts, even if it repeats another, so a log that's named twice counts twice.
 - Only the first mistake in the input is reported, and no report is printed.
 - A pixel whose total equals the depth isn't thin.
@@ -36,16 +38,4 @@ None. The owner has settled the earlier ones, and the answers are among the rule
   Patches with equal shortfall are listed by x, and then by y.
 - Shares are rounded to 0.01%, but never to 0% or 100%. All other numbers are exact.
 - The coverage after the plan is left out if the plan is empty.
-- Candidates are compared by the shortfall that they remove, and not by that amount for each second
-  of exposure or of waiting. A tie goes to the first one listed, even if it's longer or farther.
 - A plan at its limit doesn't say whether another shift would help.
-- `night`, `readout`, `slew` and `goal` are each optional, and may come anywhere, once in the whole
-  input. With any of them, the plan's table also has `wait`, `clock` and `deep`.
-- A step waits for the longer of the readout and the move, which is the larger change in DX or DY
-  over the slew, rounded up to 0.001 s. The telescope starts at the last `taken` line's shift. If
-  there's none, the first step needs no move.
-- A candidate fits if its wait and its whole exposure end by the night's end. Exposures already
-  taken use none of the night.
-- The goal is met by the exact count of deep pixels, and not by the rounded share.
-- Before each step, the plan ends with the first of these that's true: the whole target is deep, the
-  goal is met, the limit is reached, no candidate helps, or none that helps fits.

@@ -46,7 +46,7 @@ Remaining thin patches (19 rectangles, 59,100 pixels)
 A pixel is *thin* if its total is below the depth, and the *shortfall* is the time that all the thin
 pixels lack. A step's `removes` and `leaves` are shortfalls, in pixel-seconds.
 
-- `-n N` or `--max-shifts N` limits the plan. Without it, the plan goes on until no candidate helps.
+- `-n N` or `--max-shifts N` limits the plan. There's no limit by default.
 - `-p N` or `--patches N` lists the N patches with the most shortfall. The default is 20.
 
 It exits with 0 if it printed a report, even one with thin patches, 1 for a mistake in the input, 2
@@ -67,9 +67,50 @@ a comment.
 | `depth SECONDS` | The total that each pixel of the target should get. There's exactly one. |
 | `taken DX DY SECONDS` | An exposure that was already taken |
 | `candidate DX DY SECONDS` | An exposure that the plan may use, any number of times |
+| `night SECONDS` | The time that the plan may use. Exposures already taken use none of it. |
+| `readout SECONDS` | The least wait before each planned exposure, including the first |
+| `slew PIXELS` | How far the telescope moves in a second, a whole number from 1 to 1,000,000,000 |
+| `goal PERCENT` | The share of the target that has to reach the depth, from 0.01 to 100 in steps of 0.01, with no `%` |
+
+The last four are each optional, and may come anywhere, once in the whole input.
 
 A shift puts the camera's pixel (x, y) on the sky's pixel (x + DX, y + DY). Edges and shifts are
 whole pixels within ±1,000,000,000. Times run from 0.001 to 10,000,000 seconds, in steps of 0.001.
+
+## How the plan is made
+
+Each step takes the candidate that removes the most shortfall, among those that fit. It isn't
+charged for its time or its wait, and a tie goes to the first one listed. So **list short candidates
+first.**
+
+- **Waiting.** The telescope starts at the shift of the last `taken` line. If there's none, the
+  first step needs no move. A move takes the larger of the changes in DX and DY, divided by the
+  slew, and rounded up to 0.001 s. The camera reads out meanwhile, so a step's wait is the longer of
+  the move and the readout. Either is 0 if its line is missing.
+- **Fitting.** A candidate fits if its wait and its whole exposure end at or before the night's end.
+  With no night, all fit.
+- **Ending.** Before each step, the plan ends with the first of these that's true:
+  1. The whole target reaches the depth.
+  2. The goal is met, by the exact count of pixels and not by the rounded share.
+  3. The plan has `--max-shifts` shifts.
+  4. No candidate would help, whether or not it fits.
+  5. No candidate that would help fits in the time that's left.
+
+If the input has `night`, `readout`, `slew` or `goal`, the plan has three more columns. `clock` is
+the time from the plan's start to the end of that exposure, and `deep` is the share of the target
+that has then reached the depth. The heading counts only the time of the exposures.
+
+    tmp/mosaic examples/camera.txt examples/night.txt examples/hours.txt
+
+```text
+Plan (2 further shifts, 600 s)
+  step   dx   dy  wait  seconds  clock     removes      leaves    deep
+     1   90   90  32.5      300  332.5  67,984,200  18,094,500  98.18%
+     2  -60  -60    75      300  707.5  17,370,000     724,500  99.93%
+  No candidate that would help fits in the 192.5 s left.
+```
+
+## Time and memory
 
 The work depends on the numbers of edges, exposures and candidates, and not on the area. On four
 cores, with 400 candidates:
@@ -110,11 +151,14 @@ was read to the numbers that are handed over for printing.
 
 **The plan**
 
-- Each added shift is the candidate that removes the most remaining shortfall at that step, and the
-  first such candidate if several tie. It removes some. What it removes, what it leaves and the
-  plan's time are exact.
-- The plan keeps to its limit, and otherwise ends only when no candidate helps. It says that the
-  whole target reaches the depth just if every pixel does. Its other two endings are true as well.
+- Each added shift fits, and removes the most remaining shortfall of the candidates that fit. It's
+  the first such candidate if several tie, and it removes some. What it removes, what it leaves, its
+  wait, its clock and the plan's time are exact. Its deep share is rounded like the others.
+- The plan, with all its waits, never runs past the night. No wait is shorter than the readout, or
+  than either axis needs for its move.
+- The plan keeps to its limit, and takes no step once the goal is met. Otherwise it ends only when
+  no candidate that fits helps. Its ending is the first of the five that's true, and the time that
+  it says is left is exact.
 - The plan ends, even with no limit, and so does all else between reading the input and printing.
   It never adds an exposure at a shift that has already had the whole depth. It can still be long:
   a candidate of 0.001 s is used a million times for a depth of 1,000 s, which takes 500 MB.
@@ -133,8 +177,9 @@ tested:
   in a refusal. Generated inputs are split among files and standard input, both as they are and
   with a bad line put in, and are given each kind of line break.
 - Which number a word stands for, since the format's claims use the same parsers as the code.
-- Putting each number, thin mark and ending into its text and its place, and cutting the list of
-  patches at `--patches`. The whole printed report is compared with that of a slow model, which
-  visits every pixel and has its own printing. So are the shapes of the patches. Each stage is
-  compared with the model too.
+- Putting each number, thin mark and ending into its text and its place, choosing the plan's
+  columns, and cutting the list of patches at `--patches`. The whole printed report is compared with
+  that of a slow model, which visits every pixel and has its own printing, both with and without a
+  night, waits and a goal. So are the shapes of the patches. Each stage is compared with the model
+  too.
 - The other exit codes, a camera of real size, and the time taken by very many lines of each kind.
