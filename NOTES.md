@@ -1,7 +1,15 @@
 # Notes
 
 ## Open questions about the spec
-None. The owner has settled the earlier ones, and the answers are below and in README.md.
+- **What should the route be when nearest first would run past the night?** Nearest first can take
+  longer than the plan's own order. From dx 0 with `slew 1`, 10 s exposures at dx -2, 1, 3 and 4 end
+  at 48 s, but nearest first ends at 50 s, which is past `night 48`. Rule 9 outranks the ticket's
+  order, so in just that case the route keeps the plan's order, which always fits, and says so.
+- **Should it also keep the plan's order whenever that's quicker?** For now it doesn't. If nearest
+  first fits, or there's no night, it's used as the ticket asks.
+- **Are rules 4, 5 and 10 only about the plan's own order?** They're taken to be, since the route may
+  not drop a step. Along the route, the goal may be met before the last row, and the rows before an
+  exposure may already have filled all that it covers.
 
 ## Rules that must always hold
 1. The areas at all exposure totals add up exactly to my target's area.
@@ -16,8 +24,10 @@ None. The owner has settled the earlier ones, and the answers are below and in R
    accepted as I wrote it, with each defect on the sensor that I named.
 8. The ending that I'm given is true. The report says that the whole target reaches the depth only
    if every pixel does.
-9. My plan, with all its waits, never runs past my night.
+9. My plan, with all its waits, never runs past my night. Nor does my route.
 10. The plan stops as soon as my goal is met, and never says so before it is.
+11. My route has each step of my plan exactly once, and nothing else.
+12. Each wait and clock in my route is right for the order shown.
 
 ## Other rules that a user would notice
 - Sensors may touch, but two that overlap or share a name are refused.
@@ -39,3 +49,6 @@ None. The owner has settled the earlier ones, and the answers are below and in R
 - Shares are rounded to 0.01%, but never to 0% or 100%. All other numbers are exact.
 - The coverage after the plan is left out if the plan is empty.
 - A plan at its limit doesn't say whether another shift would help.
+- With `--route`, a section after the plan's lists its steps again, unless there are none. It starts
+  at the last shift taken, or else with step 1, and goes each time to the nearest step that's left,
+  by the larger of the changes in DX and DY. A tie goes to the lower step number.
