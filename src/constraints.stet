@@ -51,8 +51,7 @@ pub fn Constraints.wait(self, before: [Exposure], next: Exposure) -> Int {
 fn Constraints.move_time(self, from: Exposure?, to: Exposure) -> Int {
   slew = @slew else return 0
   start = from else return 0
-  pixels = max((to.dx - start.dx).abs(), (to.dy - start.dy).abs())
-  (1000 * pixels).ceil_div(slew)
+  (1000 * start.distance_to(to)).ceil_div(slew)
 }
 
 // Whether `next` and its wait end by the night's end, if `clock` of the night has been used.

@@ -115,6 +115,28 @@ pub fn plan(
   chosen
 }
 
+// The indexes of the planned exposures, going each time to the nearest that isn't yet listed.
+pub fn nearest_first(taken: [Exposure], planned: [Exposure]) -> List<Int> {
+  var order = List<Int>(), visited = copy taken
+  while order.size < planned.size {
+    var best = 0, least = Int.max_value()
+    if visited.last() is some(last) {
+      for index, next in planned {
+        distance = max((next.dx - last.dx).abs(), (next.dy - last.dy).abs())
+        if distance < least and not order.has(index) {
+          best = index
+          least = distance
+        }
+      }
+    }
+
+    order.push(best)
+    visited.push(planned[best])
+  }
+
+  order
+}
+
 pub data Patch { x: Int, y: Int, width: Int, height: Int, total: Int }
 
 // Cuts each column where its total changes, and joins the equal pieces of neighboring columns.

@@ -78,6 +78,11 @@ pub spec fn Camera.live_in_column(self, x: Int) -> Int {
 // With this shift, the camera's pixel (x, y) looks at the sky's pixel (x + dx, y + dy).
 pub data Exposure { dx: Coordinate, dy: Coordinate, duration: Millis }
 
+// Both axes move at once, so the one with further to go sets the distance between two shifts.
+pub fn Exposure.distance_to(self, other: Exposure) -> Int {
+  max((other.dx - @dx).abs(), (other.dy - @dy).abs())
+}
+
 // The aim is to give each pixel of the target a total exposure of at least `depth`.
 pub data Survey { camera: Camera, target: Rect, depth: Millis }
 
