@@ -30,3 +30,32 @@ test "the order is the model's" (earlier: List<SmallExposure>, steps: List<Small
   expect nearest_first(taken, planned).map(index => Int(index))
     == model.nearest_first(taken, planned)
 }
+
+fn times(route: Route) -> List<(Int, Int, Int)> {
+  route.stops.map(stop => (Int(stop.step), stop.wait, stop.clock))
+}
+
+test "each wait is for the move from the stop before" {
+  route = Route([at(0)], [at(18), at(4), at(4)], Constraints { readout: 500, slew: 3 })
+  expect times(route) == [(1, 1334, 11_334), (2, 500, 21_834), (0, 4667, 36_501)]
+  expect route.end == 36_501
+}
+
+// In this order it takes 48 s, and nearest first it takes 50 s.
+fn detour(night: Int?) -> Route {
+  Route([at(0)], [at(-2), at(1), at(3), at(4)], Constraints { night, slew: 1 })
+}
+
+test "the plan's order is kept if nearest first would run past the night" {
+  route = detour(each(48_000, 49_999))
+  expect times(route)
+    == [(0, 2000, 12_000), (1, 3000, 25_000), (2, 2000, 37_000), (3, 1000, 48_000)]
+  expect route.end == 48_000 and route.keeps_plan_order
+}
+
+test "nearest first is used whenever it fits, even if it's slower" {
+  route = detour(each(none, 50_000))
+  expect times(route)
+    == [(1, 1000, 11_000), (2, 2000, 23_000), (3, 1000, 34_000), (0, 6000, 50_000)]
+  expect route.end == 50_000 and not route.keeps_plan_order
+}
