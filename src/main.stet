@@ -22,12 +22,16 @@ import ./results { Results }
 // The last four are optional. A tie goes to the first candidate listed, so list short ones first.
 data Options {
   files: List<cli.FileOrDash>,
-  max_shifts: Size?,   // add at most N shifts
-  patches: Size = 20,  // list the N worst thin patches
+  max_shifts: Size?,    // add at most N shifts
+  patches: Size = 20,   // list the N worst thin patches
+  route: Bool = false,  // also list the plan's shifts in observing order
 }
 
 Options is cli.Cli {
-  files as "FILE", max_shifts as "-n --max-shifts N", patches as "-p --patches N"
+  files as "FILE",
+  max_shifts as "-n --max-shifts N",
+  patches as "-p --patches N",
+  route as "-r --route"
 }
 
 fn read_lines(edit draft: Draft, name: Str, take reader: io.Reader) {
@@ -60,7 +64,7 @@ fn run(given: Input, options: Options) -> Text {
 
   claim report.render returned result
 
-  report.render(Results(given, options.max_shifts), options.patches)
+  report.render(Results(given, options.max_shifts, options.route), options.patches)
 }
 
 fn main() -> u8 {

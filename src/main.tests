@@ -3,6 +3,7 @@ import server/scenarios { CommandResult, run_command, start_command }
 import ./faults { Fault }
 import ./nights { Night, SmallConstraints }
 import ./writer { Script }
+import ./constraints { Constraints }
 
 // A gap at x = 4, and a dead column at x = 7.
 const camera = """
@@ -155,6 +156,10 @@ test "the help lists the optional lines" with scenarios {
   })
 }
 
+test "the help lists the route" with scenarios {
+  with_tool(() => { expect run_command("--help").stdout.contains("-r, --route") })
+}
+
 test "a file that can't be read gives no report, even if the others are enough" with scenarios {
   with_tool(() => {
     outcome = run_command(each("camera night x", "x camera night", "camera . night"))
@@ -277,6 +282,48 @@ test "a report under constraints is the model's" (drawn: Night, small: SmallCons
   with_tool(() => {
     expect run_command(drawn.options(), input: drawn.input(constraints))
       == CommandResult { stdout: drawn.report(constraints) }
+  })
+}
+
+test "a report with a route is the model's" (drawn: Night, small: SmallConstraints) with scenarios {
+  with_tool(() => {
+    for constraints in [Constraints {}, drawn.constraints(small)] {
+      expect run_command("{drawn.options()} --route", input: drawn.input(constraints))
+        == CommandResult { stdout: drawn.report(constraints, has_route: true) }
+    }
+  })
+}
+
+test "a route that would run past the night keeps the plan's order, and says so" with scenarios {
+  given = """
+    sensor A 0 0 1 1
+    target -2 0 7 1
+    depth 10
+    taken 0 0 10
+    candidate -2 0 10
+    candidate 1 0 10
+    candidate 3 0 10
+    candidate 4 0 10
+    slew 1
+    night 48
+    """
+
+  route = """
+    Route (ends at 48 s)
+      step  dx  dy  wait  seconds  clock
+         1  -2   0     2       10     12
+         2   1   0     3       10     25
+         3   3   0     2       10     37
+         4   4   0     1       10     48
+      Nearest first would run past the night, so this is the plan's order.
+
+    """
+
+  with_tool(() => {
+    plain = run_command("", input: given).stdout
+    expected = plain.replace("Coverage after", "{route}\nCoverage after")
+    expect expected != plain
+    expect run_command("-r", input: given) == CommandResult { stdout: expected }
   })
 }
 

@@ -25,6 +25,7 @@ pub fn report(
   constraints: Constraints,
   limit: Int?,
   most_patches: Int,
+  has_route: Bool,
   scale: Scale,
 ) -> Text {
   chosen = model.plan(survey, taken, candidates, limit, constraints, scale)
@@ -36,6 +37,7 @@ pub fn report(
   ]
 
   if chosen.size > 0 {
+    if has_route { sections.push(route(taken, chosen, constraints, scale)) }
     sections.push(areas("Coverage after the plan", survey, taken + chosen, scale))
   }
 
@@ -114,6 +116,44 @@ fn plan(
   time = scale.seconds(chosen.sum(next => Int(next.duration)))
   listing = if chosen.is_empty() { "" } else { table(rows) }
   "Plan ({counted(chosen.size, "further shift")}, {time} s)\n{listing}  {ending}\n"
+}
+
+fn route(taken: [Exposure], chosen: [Exposure], constraints: Constraints, scale: Scale) -> Text {
+  order =
+    model.nearest_first(taken.map(shot => scale.real(shot)), chosen.map(shot => scale.real(shot)))
+  (nearest, end) = route_in(order, taken, chosen, constraints, scale)
+  if end <= (constraints.night else end) { return nearest }
+
+  (as_planned, _) = route_in(order.sorted(), taken, chosen, constraints, scale)
+  "{as_planned}  Nearest first would run past the night, so this is the plan's order.\n"
+}
+
+// The section for this order, and its last clock.
+fn route_in(
+  order: [Int],
+  taken: [Exposure],
+  chosen: [Exposure],
+  constraints: Constraints,
+  scale: Scale,
+) -> (Text, Int) {
+  var rows: List<List<Text>> = [["step", "dx", "dy", "wait", "seconds", "clock"]]
+  var exposures = copy taken, clock = 0
+  for index in order {
+    next = chosen[index]
+    wait = model.wait(constraints, exposures, next, scale)
+    clock += wait + scale.real(next).duration
+    rows.push([
+      "{index + 1}",
+      "{next.dx * scale.wide}",
+      "{next.dy * scale.tall}",
+      decimal(wait, has_commas: false),
+      scale.seconds(next.duration),
+      decimal(clock, has_commas: false),
+    ])
+    exposures.push(next)
+  }
+
+  ("Route (ends at {decimal(clock, has_commas: false)} s)\n{table(rows)}", clock)
 }
 
 fn patches(survey: Survey, exposures: [Exposure], most: Int, scale: Scale) -> Text {

@@ -97,7 +97,11 @@ fn Night.place(self, defect: Defect) -> (Int, Rect) {
   (index, rect(x, y, width, 1 + Int(defect.height) % (sensor.height - y)))
 }
 
-pub fn Night.report(self, constraints: Constraints = Constraints {}) -> Text {
+pub fn Night.report(
+  self,
+  constraints: Constraints = Constraints {},
+  has_route: Bool = false,
+) -> Text {
   sensors = @sensor_rects()
   defects = @defects.map(defect => {
     (index, own) = @place(defect)
@@ -116,6 +120,7 @@ pub fn Night.report(self, constraints: Constraints = Constraints {}) -> Text {
     constraints,
     @limit,
     @most_patches else 20,
+    has_route,
     @scale(),
   )
 }

@@ -3,6 +3,7 @@ import unicode
 import ./areas { Areas, Share }
 import ./constraints { Percent }
 import ./results { Results }
+import ./route { Route }
 import ./schedule { Row, Schedule }
 import ./sky { Seconds }
 
@@ -12,6 +13,7 @@ pub fn render(results: Results, most_patches: Size) -> Text {
     area_table("Coverage so far", results.before),
     plan(results.plan),
   ]
+  if results.route is some(route) { sections.push(route_table(route)) }
   if results.after is some(after) { sections.push(area_table("Coverage after the plan", after)) }
   sections.push(thin_patches(results, most_patches))
   sections.join("\n")
@@ -80,6 +82,27 @@ fn step_table(steps: [Row]) -> Text {
   }
 
   table(rows)
+}
+
+fn route_table(route: Route) -> Text {
+  var rows: List<List<Text>> = [["step", "dx", "dy", "wait", "seconds", "clock"]]
+  for stop in route.stops {
+    rows.push([
+      "{stop.step + 1}",
+      "{stop.exposure.dx}",
+      "{stop.exposure.dy}",
+      seconds(stop.wait),
+      seconds(stop.exposure.duration),
+      seconds(stop.clock),
+    ])
+  }
+
+  var text = "Route (ends at {seconds(route.end)} s)\n{table(rows)}"
+  if route.keeps_plan_order {
+    text.add("  Nearest first would run past the night, so this is the plan's order.\n")
+  }
+
+  text
 }
 
 // Lists the worst patches, up to `most` of them, and says how many it left out.

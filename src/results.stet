@@ -3,15 +3,18 @@ import ./areas { Areas }
 import ./coverage { Coverage }
 import ./input { Input }
 import ./patches { Patch }
+import ./route { Route }
 import ./schedule { Schedule }
 import ./sky { Survey }
 
-// `after` is none if the plan is empty. The patches are those that remain after the plan.
+// `route` and `after` are none if the plan is empty, and so is a route that wasn't asked for. The
+// patches are those that remain after the plan.
 pub data Results {
   survey: Survey,
   live_area: Int,
   before: Areas,
   plan: Schedule,
+  route: Route?,
   after: Areas?,
   patches: List<Patch>,
   thin_area: Int,
@@ -29,7 +32,7 @@ pub spec fn Results.describes(self, given: Input, limit: Size?) -> Bool {
     and @thin_area == given.survey.thin_area(all)
 }
 
-pub fn Results.new(given: Input, limit: Size?) -> Results {
+pub fn Results.new(given: Input, limit: Size?, wants_route: Bool) -> Results {
   claim terminates
   claim result.describes(given, limit)
 
@@ -37,8 +40,14 @@ pub fn Results.new(given: Input, limit: Size?) -> Results {
   live_area = coverage.mask.live_area()
   before = Areas(coverage)
   plan = schedule.make(edit coverage, given.candidates, given.constraints, limit)
+  route: Route? = if wants_route and not plan.rows.is_empty() {
+    Route(given.taken, plan.rows.map(row => row.step.exposure), given.constraints)
+  } else {
+    none
+  }
+
   after: Areas? = if plan.rows.is_empty() { none } else { Areas(coverage) }
   found = patches.thin_patches(coverage)
   thin_area = found.sum(patch => patch.rect.area())
-  Results { survey: given.survey, live_area, before, plan, after, patches: found, thin_area }
+  Results { survey: given.survey, live_area, before, plan, route, after, patches: found, thin_area }
 }
