@@ -1,9 +1,9 @@
 // These tests run the real main on a simulated machine.
 import server/scenarios { CommandResult, run_command, start_command }
+import ./constraints { Constraints }
 import ./faults { Fault }
 import ./nights { Night, SmallConstraints }
 import ./writer { Script }
-import ./constraints { Constraints }
 
 // A gap at x = 4, and a dead column at x = 7.
 const camera = """
@@ -634,5 +634,426 @@ test "a goal above 100 is refused with its line" with scenarios {
       exit_code: 1,
       stderr: "mosaic: field.txt:6: `100.01` isn't a percentage from 0.01 to 100, with at most 2 decimals and no % sign\n",
     }
+  })
+}
+
+test "the route follows the plan, in order of nearness" with scenarios {
+  given = """
+    sensor A 0 0 4 4
+    target 0 0 22 4
+    depth 10
+    taken 0 0 10
+    candidate 18 0 10
+    candidate 4 0 10
+    candidate 8 0 10
+    slew 2
+    """
+
+  expected = """
+    Camera: 1 sensor, 16 live pixels
+    Target: 22 x 4 pixels, to a depth of 10 s
+
+    Coverage so far (1 exposure)
+      seconds  pixels    share
+            0      72   81.82%  thin
+           10      16   18.18%
+          all      88  100.00%
+      Shortfall: 720 pixel-seconds
+
+    Plan (3 further shifts, 30 s)
+      step  dx  dy  wait  seconds  clock  removes  leaves    deep
+         1  18   0     9       10     19      160     560  36.36%
+         2   4   0     7       10     36      160     400  54.55%
+         3   8   0     2       10     48      160     240  72.73%
+      No candidate removes any more of the shortfall.
+
+    Route (ends at 39 s)
+      step  dx  dy  wait  seconds  clock
+         2   4   0     2       10     12
+         3   8   0     2       10     24
+         1  18   0     5       10     39
+
+    Coverage after the plan (4 exposures)
+      seconds  pixels    share
+            0      24   27.27%  thin
+           10      64   72.73%
+          all      88  100.00%
+      Shortfall: 240 pixel-seconds
+
+    Remaining thin patches (1 rectangle, 24 pixels)
+       x  y  width  height  seconds  shortfall
+      12  0      6       4        0        240
+
+    """
+
+  with_tool(() => {
+    expect run_command("--route", input: given) == CommandResult { stdout: expected }
+  })
+}
+
+test "with nothing taken, the route starts with step 1" with scenarios {
+  given = """
+    sensor A 0 0 4 4
+    target 0 0 16 4
+    depth 10
+    candidate 0 0 10
+    candidate 12 0 10
+    candidate 4 0 10
+    candidate 8 0 10
+    readout 0.5
+    slew 3
+    """
+
+  expected = """
+    Camera: 1 sensor, 16 live pixels
+    Target: 16 x 4 pixels, to a depth of 10 s
+
+    Coverage so far (0 exposures)
+      seconds  pixels    share
+            0      64  100.00%  thin
+          all      64  100.00%
+      Shortfall: 640 pixel-seconds
+
+    Plan (4 further shifts, 40 s)
+      step  dx  dy   wait  seconds   clock  removes  leaves     deep
+         1   0   0    0.5       10    10.5      160     480   25.00%
+         2  12   0      4       10    24.5      160     320   50.00%
+         3   4   0  2.667       10  37.167      160     160   75.00%
+         4   8   0  1.334       10  48.501      160       0  100.00%
+      The whole target reaches the depth.
+
+    Route (ends at 44.502 s)
+      step  dx  dy   wait  seconds   clock
+         1   0   0    0.5       10    10.5
+         3   4   0  1.334       10  21.834
+         4   8   0  1.334       10  33.168
+         2  12   0  1.334       10  44.502
+
+    Coverage after the plan (4 exposures)
+      seconds  pixels    share
+           10      64  100.00%
+          all      64  100.00%
+      Shortfall: 0 pixel-seconds
+
+    No thin patches remain.
+
+    """
+
+  with_tool(() => {
+    expect run_command("-r", input: given) == CommandResult { stdout: expected }
+  })
+}
+
+test "the route starts at the last shift taken, and measures the longer axis" with scenarios {
+  given = """
+    sensor A 0 0 2 2
+    target -4 -4 12 10
+    depth 10
+    taken 6 4 10
+    taken 0 0 10
+    candidate 5 0 10
+    candidate 4 4 10
+    candidate -4 -4 10
+    slew 1
+    """
+
+  expected = """
+    Camera: 1 sensor, 4 live pixels
+    Target: 12 x 10 pixels, to a depth of 10 s
+
+    Coverage so far (2 exposures)
+      seconds  pixels    share
+            0     112   93.33%  thin
+           10       8    6.67%
+          all     120  100.00%
+      Shortfall: 1,120 pixel-seconds
+
+    Plan (3 further shifts, 30 s)
+      step  dx  dy  wait  seconds  clock  removes  leaves    deep
+         1   5   0     5       10     15       40   1,080  10.00%
+         2   4   4     4       10     29       40   1,040  13.33%
+         3  -4  -4     8       10     47       40   1,000  16.67%
+      No candidate removes any more of the shortfall.
+
+    Route (ends at 47 s)
+      step  dx  dy  wait  seconds  clock
+         2   4   4     4       10     14
+         1   5   0     4       10     28
+         3  -4  -4     9       10     47
+
+    Coverage after the plan (5 exposures)
+      seconds  pixels    share
+            0     100   83.33%  thin
+           10      20   16.67%
+          all     120  100.00%
+      Shortfall: 1,000 pixel-seconds
+
+    Remaining thin patches (9 rectangles, 100 pixels)
+       x   y  width  height  seconds  shortfall
+      -2  -4      2      10        0        200
+       2  -4      2      10        0        200
+      -4  -2      2       8        0        160
+       0  -4      2       4        0         80
+       0   2      2       4        0         80
+       4  -4      1       8        0         80
+       5  -4      2       4        0         80
+       7  -4      1       8        0         80
+       5   2      2       2        0         40
+
+    """
+
+  with_tool(() => {
+    expect run_command("--route", input: given) == CommandResult { stdout: expected }
+  })
+}
+
+test "steps at one shift keep a row each in the route" with scenarios {
+  given = """
+    sensor A 0 0 4 4
+    column A 3
+    target 0 0 12 4
+    depth 25
+    taken 9 0 5
+    candidate 0 0 10
+    candidate 9 0 10
+    readout 1.5
+    slew 2
+    """
+
+  expected = """
+    Camera: 1 sensor, 12 live pixels
+    Target: 12 x 4 pixels, to a depth of 25 s
+
+    Coverage so far (1 exposure)
+      seconds  pixels    share
+            0      36   75.00%  thin
+            5      12   25.00%  thin
+          all      48  100.00%
+      Shortfall: 1,140 pixel-seconds
+
+    Plan (5 further shifts, 50 s)
+      step  dx  dy  wait  seconds  clock  removes  leaves    deep
+         1   0   0   4.5       10   14.5      120   1,020   0.00%
+         2   0   0   1.5       10     26      120     900   0.00%
+         3   9   0   4.5       10   40.5      120     780   0.00%
+         4   9   0   1.5       10     52      120     660  25.00%
+         5   0   0   4.5       10   66.5       60     600  50.00%
+      No candidate removes any more of the shortfall.
+
+    Route (ends at 60.5 s)
+      step  dx  dy  wait  seconds  clock
+         3   9   0   1.5       10   11.5
+         4   9   0   1.5       10     23
+         1   0   0   4.5       10   37.5
+         2   0   0   1.5       10     49
+         5   0   0   1.5       10   60.5
+
+    Coverage after the plan (6 exposures)
+      seconds  pixels    share
+            0      24   50.00%  thin
+           25      12   25.00%
+           30      12   25.00%
+          all      48  100.00%
+      Shortfall: 600 pixel-seconds
+
+    Remaining thin patches (1 rectangle, 24 pixels)
+      x  y  width  height  seconds  shortfall
+      3  0      6       4        0        600
+
+    """
+
+  with_tool(() => {
+    expect run_command("--route", input: given) == CommandResult { stdout: expected }
+  })
+}
+
+test "the route has all six columns, even with no waits" with scenarios {
+  given = """
+    sensor A 0 0 4 4
+    target 0 0 12 4
+    depth 10
+    taken 0 0 10
+    candidate 8 0 10
+    candidate 4 0 10
+    """
+
+  expected = """
+    Camera: 1 sensor, 16 live pixels
+    Target: 12 x 4 pixels, to a depth of 10 s
+
+    Coverage so far (1 exposure)
+      seconds  pixels    share
+            0      32   66.67%  thin
+           10      16   33.33%
+          all      48  100.00%
+      Shortfall: 320 pixel-seconds
+
+    Plan (2 further shifts, 20 s)
+      step  dx  dy  seconds  removes  leaves
+         1   8   0       10      160     160
+         2   4   0       10      160       0
+      The whole target reaches the depth.
+
+    Route (ends at 20 s)
+      step  dx  dy  wait  seconds  clock
+         2   4   0     0       10     10
+         1   8   0     0       10     20
+
+    Coverage after the plan (3 exposures)
+      seconds  pixels    share
+           10      48  100.00%
+          all      48  100.00%
+      Shortfall: 0 pixel-seconds
+
+    No thin patches remain.
+
+    """
+
+  with_tool(() => {
+    expect run_command("--route", input: given) == CommandResult { stdout: expected }
+  })
+}
+
+test "the time that the route saves isn't used for more shifts" with scenarios {
+  given = """
+    sensor A 0 0 4 4
+    target 0 0 20 4
+    depth 10
+    taken 0 0 10
+    candidate 16 0 10
+    candidate 4 0 10
+    candidate 12 0 10
+    candidate 8 0 10
+    night 70
+    slew 1
+    """
+
+  expected = """
+    Camera: 1 sensor, 16 live pixels
+    Target: 20 x 4 pixels, to a depth of 10 s
+
+    Coverage so far (1 exposure)
+      seconds  pixels    share
+            0      64   80.00%  thin
+           10      16   20.00%
+          all      80  100.00%
+      Shortfall: 640 pixel-seconds
+
+    Plan (3 further shifts, 30 s)
+      step  dx  dy  wait  seconds  clock  removes  leaves    deep
+         1  16   0    16       10     26      160     480  40.00%
+         2   4   0    12       10     48      160     320  60.00%
+         3  12   0     8       10     66      160     160  80.00%
+      No candidate that would help fits in the 4 s left.
+
+    Route (ends at 46 s)
+      step  dx  dy  wait  seconds  clock
+         2   4   0     4       10     14
+         3  12   0     8       10     32
+         1  16   0     4       10     46
+
+    Coverage after the plan (4 exposures)
+      seconds  pixels    share
+            0      16   20.00%  thin
+           10      64   80.00%
+          all      80  100.00%
+      Shortfall: 160 pixel-seconds
+
+    Remaining thin patches (1 rectangle, 16 pixels)
+      x  y  width  height  seconds  shortfall
+      8  0      4       4        0        160
+
+    """
+
+  with_tool(() => {
+    expect run_command("--route", input: given) == CommandResult { stdout: expected }
+  })
+}
+
+test "the route goes by distance, even where the readout hides the move" with scenarios {
+  given = """
+    sensor A 0 0 4 4
+    target 0 0 16 4
+    depth 10
+    taken 0 0 10
+    candidate 12 0 10
+    candidate 4 0 10
+    candidate 8 0 10
+    readout 20
+    slew 100
+    """
+
+  expected = """
+    Camera: 1 sensor, 16 live pixels
+    Target: 16 x 4 pixels, to a depth of 10 s
+
+    Coverage so far (1 exposure)
+      seconds  pixels    share
+            0      48   75.00%  thin
+           10      16   25.00%
+          all      64  100.00%
+      Shortfall: 480 pixel-seconds
+
+    Plan (2 further shifts, 20 s)
+      step  dx  dy  wait  seconds  clock  removes  leaves    deep
+         1  12   0    20       10     30      160     320  50.00%
+         2   4   0    20       10     60      160     160  75.00%
+      The plan stops at the limit of 2 shifts.
+
+    Route (ends at 60 s)
+      step  dx  dy  wait  seconds  clock
+         2   4   0    20       10     30
+         1  12   0    20       10     60
+
+    Coverage after the plan (3 exposures)
+      seconds  pixels    share
+            0      16   25.00%  thin
+           10      48   75.00%
+          all      64  100.00%
+      Shortfall: 160 pixel-seconds
+
+    Remaining thin patches (1 rectangle, 16 pixels)
+      x  y  width  height  seconds  shortfall
+      8  0      4       4        0        160
+
+    """
+
+  with_tool(() => {
+    expect run_command("-n 2 -r", input: given) == CommandResult { stdout: expected }
+  })
+}
+
+test "an empty plan has no route" with scenarios {
+  given = """
+    sensor A 0 0 4 4
+    target 0 0 8 4
+    depth 10
+    taken 0 0 10
+    candidate 4 0 10
+    goal 50
+    """
+
+  expected = """
+    Camera: 1 sensor, 16 live pixels
+    Target: 8 x 4 pixels, to a depth of 10 s
+
+    Coverage so far (1 exposure)
+      seconds  pixels    share
+            0      16   50.00%  thin
+           10      16   50.00%
+          all      32  100.00%
+      Shortfall: 160 pixel-seconds
+
+    Plan (0 further shifts, 0 s)
+      The plan meets the goal of 50%.
+
+    Remaining thin patches (1 rectangle, 16 pixels)
+      x  y  width  height  seconds  shortfall
+      4  0      4       4        0        160
+
+    """
+
+  with_tool(() => {
+    expect run_command("--route", input: given) == CommandResult { stdout: expected }
   })
 }
