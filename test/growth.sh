@@ -1,15 +1,16 @@
 #!/bin/sh
-# Runs an input with very many lines of each kind, and two with long plans. Each takes a second at
-# most, and would pass its limit if every line caused a sweep over all the earlier ones.
+# Runs an input with very many lines of each kind, and some with long plans. Each takes a second at
+# most, and would pass its limit if every line or step caused a sweep over all the earlier ones.
 set -eu
 
 failed=0
 
-# Takes a case's name, a line that its report must have, and the awk code that writes its input.
+# Takes a case's name, a line that its report must have, the awk code that writes its input, and any
+# option.
 check() {
   awk "BEGIN { $3 }" > input
   # The limit is on processor time, so a busy machine doesn't reach it.
-  if ! (ulimit -t 10; "$PROGRAM" input > out); then
+  if ! (ulimit -t 10; "$PROGRAM" input ${4-} > out); then
     echo "$1: failed, or ran out of processor time" >&2
     failed=1
   elif ! tr -s ' ' < out | grep -qxF -- "$2"; then
@@ -49,5 +50,15 @@ check 'steps' 'Plan (200,000 further shifts, 200 s)' '
 check 'steps in a night' ' 150000 0 0 0.001 0.001 300 0.001 50 0.00%' '
   print "sensor A 0 0 1 1\ntarget 0 0 1 1\ndepth 200\ncandidate 0 0 0.001"
   print "night 300\nreadout 0.001\nslew 1\ngoal 100"'
+
+# The plan has 50,000 steps at each of four shifts, and the route moves 1 pixel three times.
+check 'steps in a route' 'Route (ends at 203 s)' '
+  print "sensor A 0 0 1 1\ntarget 0 0 4 1\ndepth 50\nslew 1"
+  for (i = 0; i < 4; i++) print "candidate", i * 3 % 4, 0, 0.001' --route
+
+# The plan jumps about among 500 shifts in a row, and the route goes straight along them.
+check 'shifts in a route' 'Route (ends at 999 s)' '
+  print "sensor A 0 0 1 1\ntarget 0 0 500 1\ndepth 1\nslew 1"
+  for (i = 0; i < 500; i++) print "candidate", i * 377 % 500, 0, 1' --route
 
 exit $failed
