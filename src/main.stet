@@ -59,7 +59,7 @@ fn run(given: Input, options: Options) -> Text {
 
   // The report is made from this input's results, under the user's limits.
   claim before report.render(results, most_patches) {
-    results.describes(given, options.max_shifts) and most_patches == options.patches
+    results.describes(given, options.max_shifts, options.route) and most_patches == options.patches
   }
 
   claim report.render returned result

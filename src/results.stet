@@ -20,12 +20,16 @@ pub data Results {
   thin_area: Int,
 }
 
-pub spec fn Results.describes(self, given: Input, limit: Size?) -> Bool {
+pub spec fn Results.describes(self, given: Input, limit: Size?, wants_route: Bool) -> Bool {
   all = given.taken + @plan.exposures()
   @survey == given.survey
     and @live_area == given.survey.camera.live_area()
     and @before.describes(given.survey, given.taken)
     and @plan.describes(given.survey, given.taken, given.candidates, given.constraints, limit)
+    and (@route is not none) == (wants_route and not @plan.rows.is_empty())
+    and (if @route is some(route) {
+      route.describes(given.taken, @plan.exposures(), given.constraints)
+    })
     and (@after is none) == @plan.rows.is_empty()
     and (if @after is some(after) { after.describes(given.survey, all) })
     and patches.are_thin_patches(@patches, given.survey, all)
@@ -34,7 +38,7 @@ pub spec fn Results.describes(self, given: Input, limit: Size?) -> Bool {
 
 pub fn Results.new(given: Input, limit: Size?, wants_route: Bool) -> Results {
   claim terminates
-  claim result.describes(given, limit)
+  claim result.describes(given, limit, wants_route)
 
   var coverage = Coverage(given.survey, given.taken)
   live_area = coverage.mask.live_area()
