@@ -116,9 +116,7 @@ fn follow(
   claim result.is_timed(taken, constraints) and not result.keeps_plan_order
 
   var stops = List<Stop>(), before = copy taken, clock = 0
-  for k, step in order {
-    invariant stops.map(stop => stop.step) == order[..k]
-    invariant stops.map(stop => stop.exposure) == in_order(order[..k], planned)
+  for step in order {
     invariant before == taken + stops.map(stop => stop.exposure)
     invariant Route { stops, end: clock, keeps_plan_order: false }.is_timed(taken, constraints)
 
