@@ -7,9 +7,9 @@
   order, so in just that case the route keeps the plan's order, which always fits, and says so.
 - **Should it also keep the plan's order whenever that's quicker?** For now it doesn't. If nearest
   first fits, or there's no night, it's used as the ticket asks.
-- **Are rules 4, 5 and 10 only about the plan's own order?** They're taken to be, since the route may
-  not drop a step. Along the route, the goal may be met before the last row, and the rows before an
-  exposure may already have filled all that it covers.
+- **Are rules 4, 5 and 10 only about the plan's own order?** They're taken to be, since the route
+  may not drop a step. Along the route, the goal may be met before the last row, and the rows before
+  an exposure may already have filled all that it covers.
 
 ## Rules that must always hold
 1. The areas at all exposure totals add up exactly to my target's area.
@@ -49,6 +49,3 @@
 - Shares are rounded to 0.01%, but never to 0% or 100%. All other numbers are exact.
 - The coverage after the plan is left out if the plan is empty.
 - A plan at its limit doesn't say whether another shift would help.
-- With `--route`, a section after the plan's lists its steps again, unless there are none. It starts
-  at the last shift taken, or else with step 1, and goes each time to the nearest step that's left,
-  by the larger of the changes in DX and DY. A tie goes to the lower step number.

@@ -48,6 +48,7 @@ pixels lack. A step's `removes` and `leaves` are shortfalls, in pixel-seconds.
 
 - `-n N` or `--max-shifts N` limits the plan. There's no limit by default.
 - `-p N` or `--patches N` lists the N patches with the most shortfall. The default is 20.
+- `-r` or `--route` also lists the plan's shifts in observing order.
 
 It exits with 0 if it printed a report, even one with thin patches, 1 for a mistake in the input, 2
 for a wrong option or a file that it can't read, and 3 if output was lost. If its reader goes away,
@@ -110,6 +111,34 @@ Plan (2 further shifts, 600 s)
   No candidate that would help fits in the 192.5 s left.
 ```
 
+## The route
+
+The plan lists its shifts by how much they help, which can send the telescope from corner to corner.
+With `--route`, a section straight after the plan's has the same exposures in the order to take
+them. It's left out if the plan is empty, and the rest of the report doesn't change.
+
+```text
+Route (ends at 39 s)
+  step  dx  dy  wait  seconds  clock
+     2   4   0     2       10     12
+     3   8   0     2       10     24
+     1  18   0     5       10     39
+```
+
+`step` is the exposure's number in the plan. `wait` and `clock` are worked out as in the plan, but
+for this order. The time that's saved isn't used for more shifts.
+
+The route starts at the shift of the last `taken` line, or with step 1 if there's none. It goes each
+time to the nearest step that it hasn't yet listed, by the larger of the changes in DX and DY, with
+or without a `slew` line. A tie goes to the lower step number.
+
+**Nearest first isn't always quicker** than the plan's own order. If it would run past the night,
+the route keeps the plan's order, which always fits, and ends with this line:
+
+```text
+  Nearest first would run past the night, so this is the plan's order.
+```
+
 ## Time and memory
 
 The work depends on the numbers of edges, exposures and candidates, and not on the area. On four
@@ -123,7 +152,7 @@ cores, with 400 candidates:
 
 Adding up what was taken needs time and memory in proportion to the square of the number of
 different shifts, so 1,000 of them on 8 sensors take 0.5 s and 300 MB. Each step of the plan then
-sweeps all of that again.
+sweeps all of that again. A route adds about 1 s and 110 MB to a plan of a million steps.
 
 ## What's proved, and what's tested
 
@@ -163,6 +192,15 @@ was read to the numbers that are handed over for printing.
   It never adds an exposure at a shift that has already had the whole depth. It can still be long:
   a candidate of 0.001 s is used a million times for a depth of 1,000 s, which takes 500 MB.
 
+**The route**
+
+- It has each step of the plan exactly once, with that step's shift and time, and nothing else.
+  There's a route just if it was asked for and the plan isn't empty.
+- Each wait and clock, and the time at which it ends, is right for the order shown.
+- It never runs past the night.
+- Its order is nearest first, with ties to the lower step, unless that would run past the night.
+  Just then it's in the plan's order, and is marked so.
+
 **The patches**
 
 - The full list has each thin pixel once, with its total, and no other pixel.
@@ -180,6 +218,7 @@ tested:
 - Putting each number, thin mark and ending into its text and its place, choosing the plan's
   columns, and cutting the list of patches at `--patches`. The whole printed report is compared with
   that of a slow model, which visits every pixel and has its own printing, both with and without a
-  night, waits and a goal. So are the shapes of the patches. Each stage is compared with the model
-  too.
-- The other exit codes, a camera of real size, and the time taken by very many lines of each kind.
+  night, waits, a goal and a route. So are the shapes of the patches. Each stage is compared with
+  the model too. The line that says a route keeps the plan's order has an example of its own.
+- The other exit codes, a camera of real size, and the time taken by very many lines of each kind
+  and by long routes.
