@@ -156,9 +156,8 @@ sweeps all of that again. A route adds about 1 s and 110 MB to a plan of a milli
 
 ## What's proved, and what's tested
 
-These are proved against the pixel-by-pixel definitions in src/sky.stet and the format in
-src/format.stet. The claims on `Results.new`, `run` and `main` join the stages, from the input that
-was read to the numbers that are handed over for printing.
+The rules below are proved for the report's numbers. Turning those into text is only tested. The
+proofs go by the pixel-by-pixel definitions in src/sky.stet and the format in src/format.stet.
 
 **The input**
 
@@ -166,8 +165,9 @@ was read to the numbers that are handed over for printing.
   with no sensor, target or depth.
 - A defect is placed where its line says, on the sensor that it names, and on no other.
 - Once the input is refused, no plan is made, no report is printed, and the exit code is 1.
-- No plan is made if a file couldn't be opened or read to its end. An input that was read and
-  accepted gets a plan, and the exit code is then 3 if printing failed, and otherwise 0.
+- No plan is made if a file couldn't be opened or read to its end.
+- An input that was read and accepted gets a plan. The exit code is then 0 if the report was
+  printed, and 3 if that failed. A closed pipe is the exception: it gives 141, which is only tested.
 
 **The coverage**
 
@@ -175,8 +175,8 @@ was read to the numbers that are handed over for printing.
   of target pixels with that total.
 - A pixel's total counts just the exposures that put a live pixel on it. Gaps and dead pixels give
   nothing, however many defects overlap.
-- The count of live pixels and each table's shortfall are exact. A row is marked thin just if its
-  total is below the depth. Shares are rounded to the nearest 0.01%, but never to 0% or 100%.
+- The count of live pixels and each table's shortfall are exact. The rows marked thin are exactly
+  those below the depth. Shares are rounded to the nearest 0.01%, but never to 0% or 100%.
 
 **The plan**
 
@@ -188,22 +188,28 @@ was read to the numbers that are handed over for printing.
 - The plan keeps to its limit, and takes no step once the goal is met. Otherwise it ends only when
   no candidate that fits helps. Its ending is the first of the five that's true, and the time that
   it says is left is exact.
-- The plan ends, even with no limit, and so does all else between reading the input and printing.
-  It never adds an exposure at a shift that has already had the whole depth. It can still be long:
-  a candidate of 0.001 s is used a million times for a depth of 1,000 s, which takes 500 MB.
+- The plan never adds an exposure at a shift that has already had the whole depth.
+- Working out the report always ends, even with no limit, but nothing is proved about how soon. A
+  night's plan for a wide field can take minutes. A candidate of 0.001 s is used a million times for
+  a depth of 1,000 s, which takes 500 MB.
 
 **The route**
 
 - It has each step of the plan exactly once, with that step's shift and time, and nothing else.
-  There's a route just if it was asked for and the plan isn't empty.
+  There's a route when you ask for one and the plan isn't empty, and never otherwise.
 - Each wait and clock, and the time at which it ends, is right for the order shown.
 - It never runs past the night.
-- Its order is nearest first, with ties to the lower step, unless that would run past the night.
-  Just then it's in the plan's order, and is marked so.
+- Its order is nearest first, with ties to the lower step. If that would run past the night, and
+  only then, it keeps the plan's order and says so.
+
+The plan's rules that each step helps, and that none comes after the goal, hold only in the plan's
+own order. Along the route, the goal may be met before the last row, and a row may remove no
+shortfall because earlier rows have filled all that it covers.
 
 **The patches**
 
-- The full list has each thin pixel once, with its total, and no other pixel.
+- The full list, before `--patches` cuts it, has each thin pixel once, with its total, and no other
+  pixel.
 - Each patch's shortfall is what its own pixels lack, and together they have all of the thin area
   and all of the shortfall. The worst come first, and ties go by x and then by y.
 
@@ -214,7 +220,8 @@ tested:
 - Reading the options, handing each line of each file to the reader, and the file, line and words
   in a refusal. Generated inputs are split among files and standard input, both as they are and
   with a bad line put in, and are given each kind of line break.
-- Which number a word stands for, since the format's claims use the same parsers as the code.
+- Which words count as numbers, and which number each stands for, since the proofs read them in the
+  same way as the code does.
 - Putting each number, thin mark and ending into its text and its place, choosing the plan's
   columns, and cutting the list of patches at `--patches`. The whole printed report is compared with
   that of a slow model, which visits every pixel and has its own printing, both with and without a
