@@ -1,5 +1,74 @@
 # Reviews
 
+## 2027-01-07, second review, of a136175
+
+One more bug, which is about memory. No wrong answer or lost input was found. The code hasn't changed
+since the first review, below, so its bug and its six questions still stand.
+
+### Bug: a survey's log runs out of memory before any shift is planned
+
+The input is the first review's camera, and a log of four passes over 30 by 30 fields. That's 3,600
+exposures of 90 s, or about 11 nights. There are no candidates.
+
+    awk -v n=3600 -v f=30 'BEGIN {
+      for (i = 0; i < 60; i++) {
+        print "sensor S" i, i % 10 * 2250, int(i / 10) * 4250, 2048, 4096
+        for (k = 0; k < 3; k++) print "column S" i, k * 680 + i * 37 % 680
+      }
+      print "target 0 0", f * 22500, f * 25500 "\ndepth 360"
+      for (i = 0; i < n; i++)
+        print "taken", i % f * 22500 + i * 617 % 2401 - 1200,
+          int(i / f) % f * 25500 + i * 953 % 2399 - 1200, 90
+    }' > tmp/survey.txt
+    (ulimit -d 16777216; tmp/main tmp/survey.txt)
+
+- **The right answer** is a report of one page: 8 totals from 0 to 630 s, and the worst 20 of
+  9,390,742 thin patches, which have 230,611,253,937 pixels. Adding up the shifts already used is the
+  spec's first job, and the owner plans wide fields. A throwaway C++ program worked out that table
+  and those patches in 13 s and 88 MB.
+- **The program** printed no report. Under that limit of 16 GiB it ended with `stopped: Memory` and
+  exit code 102, even with `-n 0 -p 0`. The limit counts addresses, which overstates the need, so it
+  was also run with none. It passed 17 GiB of real memory in 23 s, and was stopped there to spare a
+  machine of 24 GiB.
+- **Smaller logs** get the right report, at a high price. With `f=20`, and `n` of 400, 800, 1,200 and
+  1,600, they took 0.9, 3.4, 7.4 and 10.3 GiB. The C++ program took under 60 MB for each.
+- **One deep field** does it too. With `n=1000`, `f=1`, `target 0 0 22298 25346` and `depth 90000`,
+  the program was stopped at 16 GiB after 26 s. The C++ program finished in 4 s.
+
+README.md does say that memory grows with the square of the number of shifts, but its figure for
+1,000 of them is 300 MB, on 8 sensors. This is counted as a bug because an ordinary log gets no answer.
+
+### For the owner to decide
+
+Both were seen, and are as the documents allow.
+
+1. **A deep plan doesn't dither until one shift has had the whole depth.** With `sensor A 0 0 9 1`,
+   `sensor B 10 0 9 1`, `target 1 0 18 1`, `depth 100`, `night 100`, `candidate 0 0 10` and
+   `candidate 1 0 10`, all ten steps are at 0 0, and the gap gets no light all night. On the camera
+   of 60 sensors, with a depth of 9,000 s and 400 candidates of 90 s, a night's 327 steps used four
+   shifts, 100 in a row at each of the first three. This follows from the spec's rule for choosing.
+2. **Measured times make the coverage table too long to read.** 100 dithered exposures on that camera
+   give 83 rows if each is 90 s, but 30,424 rows if they're logged as 90.000 to 90.099 s. No option
+   groups or cuts the rows, as `--patches` does for the patches.
+
+### What was tried
+
+The first review compared small inputs with a model, so this one tried real sizes and odd surroundings.
+
+- Ten logs of 30 to 1,600 exposures on 60 sensors. Each area, the count and area of the patches, and
+  the 20 that are listed agreed with the C++ program.
+- 280 generated plans with routes, on up to 12 sensors of real size that aren't lined up. Each was
+  run again with x and y swapped, moved by 999 million pixels, with its defects and candidates given
+  twice, and with its route fed back as `taken` lines. Those with no night were also resumed from a
+  random step. The answers changed only as they should.
+- Input that arrives a byte at a time, from a terminal, or from one that hangs up. Pipes that don't
+  block, a slow reader, a limit on the output's size, and signals while reading and planning. 1,144
+  placings of CR LF lines around likely buffer sizes. 5,000 files with 64 descriptors, and one core.
+- Text that looks like good input: Unicode spaces and minus signs, `#` in a name, a sensor named
+  `taken`, two spellings of an accented name, units after a time, and two lines run together.
+- Other sizes: 10,201 candidates (9 s for 50 steps), 480,000 dead pixels under 10 exposures (5 s,
+  1.2 GB), and 60,000 sensors (4 s).
+
 ## 2027-01-07, of c94541a
 
 One bug, which is about time. No wrong answer, lost input or panic was found.
