@@ -1057,3 +1057,51 @@ test "an empty plan has no route" with scenarios {
     expect run_command("--route", input: given) == CommandResult { stdout: expected }
   })
 }
+
+test "byte-order marks are skipped at the start of any line" with scenarios {
+  given = [
+    "\u{feff}sensor A 0 0 4 4\r\n",
+    "target 0 0 4 4\r\n",
+    "depth 600\r\n",
+    "\u{feff}# first night\r\n",
+    "taken 0 0 300\r\n",
+    "\u{feff}\u{feff}taken 1 0 300\r\n",
+  ].join("")
+
+  expected = """
+    Camera: 1 sensor, 16 live pixels
+    Target: 4 x 4 pixels, to a depth of 600 s
+
+    Coverage so far (2 exposures)
+      seconds  pixels    share
+          300       4   25.00%  thin
+          600      12   75.00%
+          all      16  100.00%
+      Shortfall: 1,200 pixel-seconds
+
+    Plan (0 further shifts, 0 s)
+      No candidate removes any more of the shortfall.
+
+    Remaining thin patches (1 rectangle, 4 pixels)
+      x  y  width  height  seconds  shortfall
+      0  0      1       4      300      1,200
+
+    """
+
+  with_tool(() => {
+    expect run_command("", input: given) == CommandResult { stdout: expected }
+  })
+}
+
+test "a byte-order mark elsewhere in a line is part of its word" with scenarios {
+  with_tool(() => {
+    scenarios.write_file(
+      "joined.txt",
+      "sensor A 0 0 4 4\ntarget 0 0 4 4\ndepth 600\n\u{feff}taken 0 0 300\ntaken 0 0 \u{feff}300\n",
+    )
+    outcome = run_command("joined.txt")
+    expect outcome.exit_code == 1 and outcome.stdout == ""
+    expect outcome.stderr.starts_with("mosaic: joined.txt:5: ")
+    expect run_command("camera night -", input: " \u{feff}taken 0 0 1").exit_code == 1
+  })
+}
