@@ -209,6 +209,25 @@ test "any good input gets its report, however it's split" (script: Script, deliv
   })
 }
 
+type MarkCount = Int where 0 <= it <= 3
+
+// Any line may once have begun a file, or have come after some files that held only a mark.
+test "byte-order marks before any lines change nothing" (
+  script: Script,
+  delivery: Delivery,
+  marks: [MarkCount; 7],
+) with scenarios {
+  written = script.written()
+  expected = run(written.input, Options { files: [], max_shifts: 2 })
+  lines = List.filled_by(written.lines.size, index => {
+    concat(["\u{feff}".repeat(marks[index % marks.size]), written.lines[index]])
+  })
+
+  with_tool(() => {
+    expect delivery.run(lines, "-n 2") == CommandResult { stdout: expected }
+  })
+}
+
 // Each way that Unicode has to end a line, and two that come from converting a file badly.
 table Break | text: Str {
   lf        | "\n"
