@@ -35,8 +35,8 @@
   only by that sensor's size.
 - A line ends with LF or CR LF. One with another line break inside it (CR, VT, FF, U+0085, U+2028 or
   U+2029) is refused, even if that's in a comment.
-- A byte-order mark is skipped at the start of each file, but not in the middle, where `cat` may
-  leave one. A keyword that follows it there is refused.
+- A byte-order mark that isn't at the very start of a line is part of a word or a comment. So one
+  after an indent is refused, like any other stray character.
 - A time or a goal may have an exponent, as in `1.5e3`. A slew or another number of pixels may not,
   and none of them has commas.
 - `readout 0` and `night 0` are refused, like any time of 0. For no readout, leave the line out.

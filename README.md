@@ -57,7 +57,7 @@ as `| head` does, it ends quietly with 141.
 ## The input
 
 The files are read in order, as one text. `-`, or no file at all, means standard input. `#` begins
-a comment.
+a comment. Byte-order marks at the very start of a line are skipped, so files may be joined by `cat`.
 
 | Line | Meaning |
 |-|-|

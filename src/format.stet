@@ -2,6 +2,18 @@
 // functions are never run. They are what `Draft.add_line` is proved to do.
 part of input
 
+// What's left of a line after all the byte-order marks at its very start.
+spec fn after_marks(line: [u8]) -> [u8] {
+  claim result.size <= line.size
+  decreases line.size
+
+  if line.size >= 3 and line[0] == 0xef and line[1] == 0xbb and line[2] == 0xbf {
+    after_marks(line[3..])
+  } else {
+    line
+  }
+}
+
 // Whether a line has none of Unicode's other line breaks, apart from white space at its ends.
 spec fn is_one_line(line: [u8]) -> Bool {
   inner = line.trim()

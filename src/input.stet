@@ -67,7 +67,34 @@ pub fn Draft.new() -> Draft {
 }
 
 pub fn Draft.add_line(edit self, line: [u8]) {
-  // Each good line is accepted as written, and each other line is refused.
+  // Each good line is accepted as written, and each other line is refused. The byte-order marks at
+  // its start, which joining files leaves there, play no part.
+  spec unmarked = after_marks(line)
+  claim succeeds
+    == (is_one_line(unmarked)
+      and unmarked.cut('#').0.utf8() is some(text)
+      and (old self).allows(text.words().list()))
+  claim if succeeds {
+    unmarked.cut('#').0.utf8() is some(text) and @records(old self, text.words().list())
+  }
+
+  @add_unmarked(skip_marks(line))
+}
+
+fn skip_marks(line: [u8]) -> [u8] {
+  claim result == after_marks(line)
+
+  var rest = line
+  while rest.strip_prefix("\u{feff}") is some(shorter) {
+    invariant after_marks(rest) == after_marks(line)
+
+    rest = shorter
+  }
+
+  rest
+}
+
+fn Draft.add_unmarked(edit self, line: [u8]) {
   claim succeeds
     == (is_one_line(line)
       and line.cut('#').0.utf8() is some(text)
