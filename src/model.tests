@@ -83,6 +83,8 @@ pub fn meets_goal(constraints: Constraints, survey: Survey, exposures: [Exposure
     and deep_area(survey, exposures) * 10_000 / pixels(survey, exposures).size >= goal
 }
 
+data Choice { index: Int, removed: Int, end: Int }
+
 // The index of each chosen candidate, with the shortfall that it removes.
 pub fn plan(
   survey: Survey,
@@ -94,22 +96,19 @@ pub fn plan(
 ) -> List<(Int, Int)> {
   var exposures = copy taken, chosen = List<(Int, Int)>(), clock = 0
   while limit != chosen.size and not meets_goal(constraints, survey, exposures) {
-    var best = 0, most = 0, best_end = 0
+    var fitting = List<Choice>()
     for index, candidate in candidates {
-      removed = gain(survey, exposures, candidate)
       end = clock + wait(constraints, exposures, candidate, scale) + scale.real(candidate).duration
       if constraints.night is some(night) and end > night { continue }
-      if removed > most {
-        best_end = end
-        best = index
-        most = removed
-      }
+      fitting.push(Choice { index, removed: gain(survey, exposures, candidate), end })
     }
 
-    if most == 0 { break }
-    exposures.push(candidates[best])
-    chosen.push((best, most))
-    clock = best_end
+    best = fitting.min_by(each => (-each.removed, Int(candidates[each.index].duration), each.index))
+      else break
+    if best.removed == 0 { break }
+    exposures.push(candidates[best.index])
+    chosen.push((best.index, best.removed))
+    clock = best.end
   }
 
   chosen

@@ -25,8 +25,9 @@ pub spec fn time_used(steps: [Step]) -> Int {
   steps.sum(step => step.wait + step.exposure.duration)
 }
 
-// The step is a candidate that fits and helps. Of those that fit, none helps more, and no earlier
-// one helps as much. `clock` is the time that the plan has used before it.
+// The step is a candidate that fits and helps. Of those that fit, none helps more. None that helps
+// as much is shorter, or is as short and listed earlier. `clock` is the time that the plan has used
+// before it.
 pub spec fn is_best(
   survey: Survey,
   before: [Exposure],
@@ -47,9 +48,11 @@ pub spec fn is_best(
         survey.gain(before, candidates[i]) <= step.gain
       }
     })
-    and (every i in 0..step.candidate {
-      if constraints.has_time_for(before, clock, candidates[i]) {
-        survey.gain(before, candidates[i]) < step.gain
+    and (every i in 0..candidates.size {
+      if constraints.has_time_for(before, clock, candidates[i])
+          and survey.gain(before, candidates[i]) == step.gain {
+        candidates[i].duration > step.exposure.duration
+          or (candidates[i].duration == step.exposure.duration and i >= step.candidate)
       }
     })
 }

@@ -71,3 +71,15 @@ test "the plan is the model's" (
   expect choices(survey, small_exposures(taken), small_exposures(offered), limit)
     == model.plan(survey, small_exposures(taken), small_exposures(offered), limit)
 }
+
+test "a longer copy of a candidate that gives the whole depth is never used" (
+  small: SmallSurvey,
+  taken: [SmallExposure; 2],
+  offered: List<SmallExposure>,
+) {
+  survey = small.survey()
+  enough = small_exposures(offered).map(each => Exposure { ..each, duration: survey.depth })
+  longer = enough.map(each => Exposure { ..each, duration: survey.depth + 1 })
+  expect choices(survey, small_exposures(taken), longer + enough)
+    .all(((index, _)) => index >= longer.size)
+}
