@@ -15,7 +15,8 @@
 1. The areas at all exposure totals add up exactly to my target's area.
 2. The area shown for a total is the number of target pixels that got exactly that much exposure.
 3. A dead pixel or a gap contributes nothing, even where two defects overlap.
-4. Each added shift removes the most remaining shortfall of the candidates that fit at that step.
+4. Each added shift removes the most remaining shortfall of the candidates that fit at that step,
+   and none that removes as much is shorter.
 5. I'm never told to take an exposure that removes no shortfall, and the plan never stops short of
    my goal and my limit while a candidate that fits would still help. It ends even if I give no
    limit.

@@ -81,8 +81,11 @@ whole pixels within ±1,000,000,000. Times run from 0.001 to 10,000,000 seconds,
 ## How the plan is made
 
 Each step takes the candidate that removes the most shortfall, among those that fit. It isn't
-charged for its time or its wait, and a tie goes to the first one listed. So **list short candidates
-first.**
+charged for its time or its wait. Of those that remove the most, it takes the one with the shortest
+exposure, and of those the first listed.
+
+**A deep plan may stay at one shift** until that has had the whole depth, leaving the gaps dark
+meanwhile.
 
 - **Waiting.** The telescope starts at the shift of the last `taken` line. If there's none, the
   first step needs no move. A move takes the larger of the changes in DX and DY, divided by the
@@ -180,9 +183,10 @@ proofs go by the pixel-by-pixel definitions in src/sky.stet and the format in sr
 
 **The plan**
 
-- Each added shift fits, and removes the most remaining shortfall of the candidates that fit. It's
-  the first such candidate if several tie, and it removes some. What it removes, what it leaves, its
-  wait, its clock and the plan's time are exact. Its deep share is rounded like the others.
+- Each added shift fits, and removes the most remaining shortfall of the candidates that fit. It
+  removes some. None that fits and removes as much is shorter, or is as short and listed earlier.
+  What it removes, what it leaves, its wait, its clock and the plan's time are exact. Its deep share
+  is rounded like the others.
 - The plan, with all its waits, never runs past the night. No wait is shorter than the readout, or
   than either axis needs for its move.
 - The plan keeps to its limit, and takes no step once the goal is met. Otherwise it ends only when

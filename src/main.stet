@@ -19,7 +19,7 @@ import ./results { Results }
 //   readout SECONDS
 //   slew PIXELS
 //   goal PERCENT
-// The last four are optional. A tie goes to the first candidate listed, so list short ones first.
+// The last four are optional. A tie goes to the shortest candidate, and then to the first listed.
 data Options {
   files: List<cli.FileOrDash>,
   max_shifts: Size?,    // add at most N shifts

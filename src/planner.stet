@@ -209,7 +209,20 @@ fn best_step(
 
   var best: Size = 0, most: i128 = 0
   for index, gain in gains {
-    if gain > most and constraints.fits(coverage.exposures, clock, candidates[index]) {
+    invariant most == 0 or (best < index and most > 0 and most == gains[best])
+    invariant most == 0 or constraints.has_time_for(coverage.exposures, clock, candidates[best])
+    invariant every i in 0..index {
+      if gains[i] > 0 and constraints.has_time_for(coverage.exposures, clock, candidates[i]) {
+        gains[i] < most
+          or (gains[i] == most
+            and (candidates[i].duration > candidates[best].duration
+              or (candidates[i].duration == candidates[best].duration and i >= best)))
+      }
+    }
+
+    next = candidates[index]
+    is_better = gain > most or (gain == most and next.duration < candidates[best].duration)
+    if is_better and constraints.fits(coverage.exposures, clock, next) {
       best = index
       most = gain
     }

@@ -25,7 +25,7 @@ fn row(depth: Int) -> Survey {
 
 fn shot(dx: Int, duration: Int) -> Exposure { Exposure { dx, dy: 0, duration } }
 
-test "a tie goes to the first candidate, and each choice changes the next" {
+test "a tie of equal lengths goes to the first, and each choice changes the next" {
   expect choices(row(5), [], [shot(0, 5), shot(1, 5), shot(2, 5)]) == [(0, 10), (2, 10)]
 }
 
