@@ -1,32 +1,24 @@
 # Notes
 
 ## Open questions about the spec
-- **What should the route be when nearest first would run past the night?** Nearest first can take
-  longer than the plan's own order. From dx 0 with `slew 1`, 10 s exposures at dx -2, 1, 3 and 4 end
-  at 48 s, but nearest first ends at 50 s, which is past `night 48`. Rule 9 outranks the ticket's
-  order, so in just that case the route keeps the plan's order, which always fits, and says so.
-- **Should it also keep the plan's order whenever that's quicker?** For now it doesn't. If nearest
-  first fits, or there's no night, it's used as the ticket asks.
-- **Are rules 4, 5 and 10 only about the plan's own order?** They're taken to be, since the route
-  may not drop a step. Along the route, the goal may be met before the last row, and the rows before
-  an exposure may already have filled all that it covers.
+None.
 
 ## Rules that must always hold
 1. The areas at all exposure totals add up exactly to my target's area.
 2. The area shown for a total is the number of target pixels that got exactly that much exposure.
 3. A dead pixel or a gap contributes nothing, even where two defects overlap.
-4. Each added shift removes the most remaining shortfall of the candidates that fit at that step,
-   and none that removes as much is shorter.
-5. I'm never told to take an exposure that removes no shortfall, and the plan never stops short of
-   my goal and my limit while a candidate that fits would still help. It ends even if I give no
-   limit.
+4. In the plan's own order, each added shift removes the most remaining shortfall of the candidates
+   that fit at that step, and none that removes as much is shorter.
+5. In the plan's own order, I'm never told to take an exposure that removes no shortfall. The plan
+   never stops short of my goal and my limit while a candidate that fits would still help. It ends
+   even if I give no limit.
 6. The thin patches are exactly the pixels that are still below the depth, each of them once.
 7. A mistake in my input is refused with its line, and never turned into a plan. A good input is
    accepted as I wrote it, with each defect on the sensor that I named.
 8. The ending that I'm given is true. The report says that the whole target reaches the depth only
    if every pixel does.
 9. My plan, with all its waits, never runs past my night. Nor does my route.
-10. The plan stops as soon as my goal is met, and never says so before it is.
+10. In its own order, the plan stops as soon as my goal is met, and never says so before it is.
 11. My route has each step of my plan exactly once, and nothing else.
 12. Each wait and clock in my route is right for the order shown.
 
