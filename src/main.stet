@@ -58,13 +58,13 @@ fn run(given: Input, options: Options) -> Text {
   claim terminates
 
   // The report is made from this input's results, under the user's limits.
-  claim before report.render(results, most_patches) {
-    results.describes(given, options.max_shifts, options.route) and most_patches == options.patches
+  claim before report.render(results) {
+    results.describes(given, options.max_shifts, options.route, options.patches)
   }
 
   claim report.render returned result
 
-  report.render(Results(given, options.max_shifts, options.route), options.patches)
+  report.render(Results(given, options.max_shifts, options.route, options.patches))
 }
 
 fn main() -> u8 {

@@ -3,11 +3,17 @@ part proofs/patches
 
 import ./coverage { Coverage }
 import ./line { Line }
+import ./ranking { Ranking }
 import ./sky { Exposure, Millis, Rect, Survey }
 
 pub data Patch { rect: Rect, total: Int }
 
 pub fn Patch.shortfall(self, depth: Millis) -> i128 { (i128(depth) - @total) * @rect.area() }
+
+// `count` and `area` are for all the thin patches, but only the worst are kept.
+pub data Patches { worst: List<Patch>, others: ProofOnly<List<Patch>>, count: Size, area: Int }
+
+pub spec fn Patches.all(self) -> List<Patch> { @worst + @others }
 
 // Any pixel, with any total that it might be said to have.
 pub spec data Pixel { x: Int, y: Int, total: Int }
@@ -48,9 +54,6 @@ pub spec fn is_in_order(first: Patch, second: Patch, depth: Millis) -> Bool {
 
 pub spec fn are_thin_patches(patches: [Patch], survey: Survey, exposures: [Exposure]) -> Bool {
   lists_thin_pixels(patches, survey, exposures)
-    and (every j in 0..patches.size {
-      every i in 0..j { is_in_order(patches[i], patches[j], survey.depth) }
-    })
     // A patch's shortfall is what its own pixels lack.
     and (every patch in patches {
       patch.shortfall(survey.depth) == Survey { ..survey, target: patch.rect }.shortfall(exposures)
@@ -60,101 +63,157 @@ pub spec fn are_thin_patches(patches: [Patch], survey: Survey, exposures: [Expos
     and patches.sum(patch => patch.shortfall(survey.depth)) == survey.shortfall(exposures)
 }
 
-pub fn thin_patches(coverage: Coverage) -> List<Patch> {
-  claim are_thin_patches(result, coverage.survey, coverage.exposures) by {
-    prove every patch in result {
+// It has the `most` worst patches in order, or all if there are fewer, and counts every one.
+pub spec fn Patches.is_ranked(self, most: Size, depth: Millis) -> Bool {
+  @count == @all().size
+    and @area == @all().sum(patch => patch.rect.area())
+    and @worst.size == min(most, @count)
+    and (every j in 0..@worst.size {
+      every i in 0..j { is_in_order(@worst[i], @worst[j], depth) }
+    })
+    and (every listed in @worst {
+      every other in @others { is_in_order(listed, other, depth) }
+    })
+}
+
+pub fn thin_patches(coverage: Coverage, most: Size) -> Patches {
+  claim result.is_ranked(most, coverage.survey.depth)
+  claim are_thin_patches(result.all(), coverage.survey, coverage.exposures) by {
+    prove every patch in result.all() {
       patch.shortfall(coverage.survey.depth)
         == Survey { ..coverage.survey, target: patch.rect }.shortfall(coverage.exposures)
     } by {
-      shortfall_is_its_pixels(result, coverage.survey, coverage.exposures, patch)
+      shortfall_is_its_pixels(result.all(), coverage.survey, coverage.exposures, patch)
     }
 
-    areas_add_up(result, coverage.survey, coverage.exposures)
-    shortfalls_add_up(result, coverage.survey, coverage.exposures)
+    areas_add_up(result.all(), coverage.survey, coverage.exposures)
+    shortfalls_add_up(result.all(), coverage.survey, coverage.exposures)
   }
 
-  survey = coverage.survey
-  var patches = sweep(coverage.totals, survey.target, survey.depth)
-  patches.sort_by(patch => (-patch.shortfall(survey.depth), patch.rect.left, patch.rect.bottom))
-  patches
+  var found = Found { open: [], closed: Ranking(most, coverage.survey.depth) }
+  found.sweep(coverage.totals, coverage.survey.target)
+  close(edit found.closed, found.open)
+  found.closed.finish()
 }
 
-// `latest` has the index of the last patch that was begun with each bottom and top.
-type Found { patches: List<Patch> = [], latest: Map<(Int, Int), Size> = Map() }
+// `open` has the patches that reach the sweep's edge, from the bottom up. They may still grow.
+type Found { open: List<Patch>, closed: Ranking }
 
-fn sweep(totals: Line<Line<Int>>, target: Rect, depth: Millis) -> List<Patch> {
+spec fn Found.listings(self, pixel: Pixel) -> Int {
+  listings(@open, pixel) + @closed.listings(pixel)
+}
+
+// Goes on across `bounds`, from left to right.
+fn Found.sweep(edit self, totals: Line<Line<Int>>, bounds: Rect) {
+  claim @closed.most == old @closed.most and @closed.depth == old @closed.depth
   claim every pixel: Pixel {
-    listings(result, pixel) == one_if(
-      target.has(pixel.x, pixel.y)
-        and pixel.total == totals.at(pixel.x).at(pixel.y)
-        and pixel.total < depth
-    )
+    @listings(pixel)
+      == (old self).listings(pixel) + one_if(
+        bounds.has(pixel.x, pixel.y)
+          and pixel.total == totals.at(pixel.x).at(pixel.y)
+          and pixel.total < @closed.depth
+      )
   }
 
-  var found = Found {}, left = target.left, index: Size = 0
-  while left < target.right {
+  var left = bounds.left, index: Size = 0
+  while left < bounds.right {
     invariant every pixel: Pixel {
-      listings(found.patches, pixel) == one_if(
-        target.has(pixel.x, pixel.y)
-          and pixel.x < left
-          and pixel.total == totals.at(pixel.x).at(pixel.y)
-          and pixel.total < depth
-      )
+      @listings(pixel)
+        == (old self).listings(pixel) + one_if(
+          bounds.has(pixel.x, pixel.y)
+            and pixel.x < left
+            and pixel.total == totals.at(pixel.x).at(pixel.y)
+            and pixel.total < @closed.depth
+        )
     }
 
     index = totals.seek(index, left)
-    right = totals.end(index, target.right)
-    found.add_strip(totals.value(index), Rect { ..target, left, right }, depth)
+    right = totals.end(index, bounds.right)
+    @open = cross_strip(@open, edit @closed, totals.value(index), Rect { ..bounds, left, right })
     left = right
   }
-
-  found.patches
 }
 
-fn Found.add_strip(edit self, strip: Line<Int>, bounds: Rect, depth: Millis) {
+// Each thin piece of the strip widens the open patch on its left if the two match, and otherwise
+// begins a new one. Returns those patches, and closes the open ones that weren't widened.
+fn cross_strip(open: [Patch], edit closed: Ranking, strip: Line<Int>, bounds: Rect) -> List<Patch> {
+  claim closed.most == old closed.most and closed.depth == old closed.depth
   claim every pixel: Pixel {
-    listings(@patches, pixel)
-      == listings(old @patches, pixel) + one_if(
-        bounds.has(pixel.x, pixel.y) and pixel.total == strip.at(pixel.y) and pixel.total < depth
-      )
+    listings(result, pixel) + closed.listings(pixel)
+      == listings(open, pixel)
+        + (old closed).listings(pixel)
+        + one_if(
+          bounds.has(pixel.x, pixel.y)
+            and pixel.total == strip.at(pixel.y)
+            and pixel.total < closed.depth
+        )
   }
 
-  var bottom = bounds.bottom, index: Size = 0
+  var grown = List<Patch>(), passed: Size = 0, bottom = bounds.bottom, index: Size = 0
+  grown.reserve(open.size)
   while bottom < bounds.top {
+    invariant passed <= open.size
     invariant every pixel: Pixel {
-      listings(@patches, pixel)
-        == listings(old @patches, pixel) + one_if(
-          bounds.has(pixel.x, pixel.y)
-            and pixel.y < bottom
-            and pixel.total == strip.at(pixel.y)
-            and pixel.total < depth
-        )
+      listings(grown, pixel) + closed.listings(pixel)
+        == listings(open[..passed], pixel)
+          + (old closed).listings(pixel)
+          + one_if(
+            bounds.has(pixel.x, pixel.y)
+              and pixel.y < bottom
+              and pixel.total == strip.at(pixel.y)
+              and pixel.total < closed.depth
+          )
     }
 
     index = strip.seek(index, bottom)
     top = strip.end(index, bounds.top)
-    value = strip.value(index)
-    if value < depth {
-      @add(Patch { rect: Rect { ..bounds, bottom, top }, total: value })
+    total = strip.value(index)
+    if total < closed.depth {
+      piece = Patch { rect: Rect { ..bounds, bottom, top }, total }
+      grown.push(widened(piece, open, edit passed, edit closed))
     }
 
     bottom = top
   }
+
+  close(edit closed, open[passed..])
+  grown
 }
 
-// Widens the patch on the left of `piece` if the two match, and otherwise begins a new patch.
-fn Found.add(edit self, piece: Patch) {
+// Closes the open patches that begin below `piece`, and joins it to the next if they match.
+inline fn widened(piece: Patch, open: [Patch], edit passed: Size, edit closed: Ranking) -> Patch {
+  proved require passed <= open.size
+  claim passed <= open.size and closed.most == old closed.most and closed.depth == old closed.depth
   claim every pixel: Pixel {
-    listings(@patches, pixel) == listings(old @patches, pixel) + one_if(piece.lists(pixel))
+    one_if(result.lists(pixel)) + closed.listings(pixel) - listings(open[..passed], pixel)
+      == one_if(piece.lists(pixel))
+        + (old closed).listings(pixel)
+        - listings(open[..old passed], pixel)
   }
 
-  rows = (Int(piece.rect.bottom), Int(piece.rect.top))
-  if @latest.get(rows) is some(index) and continues(@patches[index], piece) {
-    @patches[index].rect.right = piece.rect.right
-  } else {
-    @latest[rows] = @patches.size
-    @patches.push(piece)
+  while passed < open.size and open[passed].rect.bottom < piece.rect.bottom {
+    invariant every pixel: Pixel {
+      closed.listings(pixel) - listings(open[..passed], pixel)
+        == (old closed).listings(pixel) - listings(open[..old passed], pixel)
+    }
+
+    closed.add(open[passed])
+    passed += 1
   }
+
+  if passed == open.size or not continues(open[passed], piece) { return piece }
+  left = open[passed].rect.left
+  passed += 1
+  Patch { ..piece, rect: Rect { ..piece.rect, left } }
+}
+
+fn close(edit closed: Ranking, patches: [Patch]) {
+  claim closed.most == old closed.most and closed.depth == old closed.depth
+  claim every pixel: Pixel {
+    closed.listings(pixel) == (old closed).listings(pixel) + listings(patches, pixel)
+  }
+
+  for patch in patches { closed.add(patch) }
 }
 
 fn continues(patch: Patch, piece: Patch) -> Bool {

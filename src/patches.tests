@@ -1,8 +1,10 @@
 import ./model
-import ./samples { SmallExposure, SmallSurvey, rect, small_exposures }
+import ./samples { Side, SmallExposure, SmallSurvey, rect, small_exposures }
 import ./sky { Camera, Exposure, Survey }
 
 const unshifted = [Exposure { dx: 0, dy: 0, duration: 5 }]
+
+fn all_patches(coverage: Coverage) -> List<Patch> { thin_patches(coverage, 1000).worst }
 
 test "a gap is one patch, even where the strips beside it differ" {
   camera = Camera {
@@ -11,14 +13,14 @@ test "a gap is one patch, even where the strips beside it differ" {
   }
 
   coverage = Coverage(Survey { camera, target: rect(0, 0, 9, 9), depth: 5 }, unshifted)
-  expect thin_patches(coverage).map(patch => patch.rect)
+  expect all_patches(coverage).map(patch => patch.rect)
     == [rect(0, 4, 9, 1), rect(2, 0, 1, 2), rect(6, 7, 1, 1)]
 }
 
 test "a small deep hole can matter more than a large shallow one" {
   camera = Camera { sensors: [rect(0, 0, 3, 1)], defects: [] }
   coverage = Coverage(Survey { camera, target: rect(0, 0, 4, 1), depth: 6 }, unshifted)
-  expect thin_patches(coverage)
+  expect all_patches(coverage)
     == [Patch { rect: rect(3, 0, 1, 1), total: 0 }, Patch { rect: rect(0, 0, 3, 1), total: 5 }]
 }
 
@@ -29,7 +31,7 @@ test "patches with equal shortfall go by x and then by y, whatever their shapes"
   }
 
   coverage = Coverage(Survey { camera, target: rect(-5, -5, 10, 10), depth: 5 }, unshifted)
-  expect thin_patches(coverage).map(patch => patch.rect)
+  expect all_patches(coverage).map(patch => patch.rect)
     == [rect(0, 4, 3, 1), rect(-3, -1, 2, 1), rect(-3, 2, 1, 2), rect(2, -4, 1, 2)]
 }
 
@@ -39,7 +41,7 @@ test "the patches are the model's thin pixels, worst first" (
 ) {
   survey = small.survey()
   exposures = small_exposures(taken)
-  patches = thin_patches(Coverage(survey, exposures))
+  patches = all_patches(Coverage(survey, exposures))
   thin = model.pixels(survey, exposures).filter(pixel => pixel.total < survey.depth)
   for pixel in thin {
     expect patches
@@ -53,4 +55,21 @@ test "the patches are the model's thin pixels, worst first" (
   expect patches
     .map(patch => (-patch.shortfall(survey.depth), Int(patch.rect.left), Int(patch.rect.bottom)))
     .is_sorted()
+}
+
+test "the worst few are the model's, and all are counted" (
+  small: SmallSurvey,
+  taken: [SmallExposure; 4],
+  most: Side?,
+) {
+  survey = small.survey()
+  exposures = small_exposures(taken)
+  expected = model.patches(survey, exposures).map(patch => Patch {
+    rect: rect(patch.x, patch.y, patch.width, patch.height),
+    total: patch.total,
+  })
+
+  found = thin_patches(Coverage(survey, exposures), most else 0)
+  expect found.worst == expected.first_items(most else 0)
+  expect found.count == expected.size and found.area == expected.sum(patch => patch.rect.area())
 }

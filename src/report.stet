@@ -7,7 +7,7 @@ import ./route { Route }
 import ./schedule { Row, Schedule }
 import ./sky { Seconds }
 
-pub fn render(results: Results, most_patches: Size) -> Text {
+pub fn render(results: Results) -> Text {
   var sections: List<Text> = [
     heading(results),
     area_table("Coverage so far", results.before),
@@ -15,7 +15,7 @@ pub fn render(results: Results, most_patches: Size) -> Text {
   ]
   if results.route is some(route) { sections.push(route_table(route)) }
   if results.after is some(after) { sections.push(area_table("Coverage after the plan", after)) }
-  sections.push(thin_patches(results, most_patches))
+  sections.push(thin_patches(results))
   sections.join("\n")
 }
 
@@ -105,13 +105,13 @@ fn route_table(route: Route) -> Text {
   text
 }
 
-// Lists the worst patches, up to `most` of them, and says how many it left out.
-fn thin_patches(results: Results, most: Size) -> Text {
+// Lists the worst patches, and says how many it left out.
+fn thin_patches(results: Results) -> Text {
   found = results.patches
-  if found.is_empty() { return "No thin patches remain.\n" }
+  if found.count == 0 { return "No thin patches remain.\n" }
 
   var rows: List<List<Text>> = [["x", "y", "width", "height", "seconds", "shortfall"]]
-  for patch in found.first_items(most) {
+  for patch in found.worst {
     rect = patch.rect
     lacking = pixel_seconds(patch.shortfall(results.survey.depth))
     rows.push([
@@ -124,13 +124,12 @@ fn thin_patches(results: Results, most: Size) -> Text {
     ])
   }
 
-  area = results.thin_area.with_noun("pixel")
-  var text = "Remaining thin patches ({found.size.with_noun("rectangle")}, {area})\n"
-  if most > 0 { text.add(table(rows)) }
-  if found.size > most {
-    text.add(
-      "  {(found.size - most).with_commas()} not shown. To list them all, add --patches {found.size}.\n"
-    )
+  area = found.area.with_noun("pixel")
+  var text = "Remaining thin patches ({found.count.with_noun("rectangle")}, {area})\n"
+  if not found.worst.is_empty() { text.add(table(rows)) }
+  hidden = found.count - found.worst.size
+  if hidden > 0 {
+    text.add("  {hidden.with_commas()} not shown. To list them all, add --patches {found.count}.\n")
   }
 
   text

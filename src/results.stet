@@ -2,7 +2,7 @@
 import ./areas { Areas }
 import ./coverage { Coverage }
 import ./input { Input }
-import ./patches { Patch }
+import ./patches { Patches }
 import ./route { Route }
 import ./schedule { Schedule }
 import ./sky { Survey }
@@ -16,11 +16,16 @@ pub data Results {
   plan: Schedule,
   route: Route?,
   after: Areas?,
-  patches: List<Patch>,
-  thin_area: Int,
+  patches: Patches,
 }
 
-pub spec fn Results.describes(self, given: Input, limit: Size?, wants_route: Bool) -> Bool {
+pub spec fn Results.describes(
+  self,
+  given: Input,
+  limit: Size?,
+  wants_route: Bool,
+  most_patches: Size,
+) -> Bool {
   all = given.taken + @plan.exposures()
   @survey == given.survey
     and @live_area == given.survey.camera.live_area()
@@ -32,13 +37,14 @@ pub spec fn Results.describes(self, given: Input, limit: Size?, wants_route: Boo
     })
     and (@after is none) == @plan.rows.is_empty()
     and (if @after is some(after) { after.describes(given.survey, all) })
-    and patches.are_thin_patches(@patches, given.survey, all)
-    and @thin_area == given.survey.thin_area(all)
+    and patches.are_thin_patches(@patches.all(), given.survey, all)
+    and @patches.is_ranked(most_patches, given.survey.depth)
+    and @patches.area == given.survey.thin_area(all)
 }
 
-pub fn Results.new(given: Input, limit: Size?, wants_route: Bool) -> Results {
+pub fn Results.new(given: Input, limit: Size?, wants_route: Bool, most_patches: Size) -> Results {
   claim terminates
-  claim result.describes(given, limit, wants_route)
+  claim result.describes(given, limit, wants_route, most_patches)
 
   var coverage = Coverage(given.survey, given.taken)
   live_area = coverage.mask.live_area()
@@ -51,7 +57,6 @@ pub fn Results.new(given: Input, limit: Size?, wants_route: Bool) -> Results {
   }
 
   after: Areas? = if plan.rows.is_empty() { none } else { Areas(coverage) }
-  found = patches.thin_patches(coverage)
-  thin_area = found.sum(patch => patch.rect.area())
-  Results { survey: given.survey, live_area, before, plan, route, after, patches: found, thin_area }
+  found = patches.thin_patches(coverage, most_patches)
+  Results { survey: given.survey, live_area, before, plan, route, after, patches: found }
 }

@@ -1,0 +1,66 @@
+// Counts patches as they're found, and holds only the worst. A long log has too many to keep.
+import ./patches { Patch, Patches, Pixel, is_in_order, listings, one_if }
+import ./sky { Millis }
+
+// The first item of `worst` is the one that would be listed last.
+pub type Ranking {
+  pub readonly most: Size,
+  pub readonly depth: Millis,
+  worst: Heap<Patch> = Heap(),
+  others: ProofOnly<List<Patch>> = proof_only([]),
+  count: Size = 0,
+  area: Int = 0,
+}
+  claim is_heap(@worst.items(), (a, b) => comes_before(b, a, @depth))
+  claim @count == @worst.size + @others.size and @worst.size == min(@most, @count)
+  claim @area
+    == @worst.items().sum(patch => patch.rect.area()) + @others.sum(patch => patch.rect.area())
+  claim every held in @worst.items() {
+    every other in @others { is_in_order(held, other, @depth) }
+  }
+
+// How many of the patches that were added list this pixel.
+pub spec fn Ranking.listings(self, pixel: Pixel) -> Int {
+  listings(@worst.items(), pixel) + listings(@others, pixel)
+}
+
+pub fn Ranking.new(most: Size, depth: Millis) -> Ranking {
+  claim result.most == most and result.depth == depth
+  claim every pixel: Pixel { result.listings(pixel) == 0 }
+
+  Ranking { most, depth }
+}
+
+pub fn Ranking.add(edit self, patch: Patch) {
+  claim @most == old @most and @depth == old @depth
+  claim every pixel: Pixel {
+    @listings(pixel) == (old self).listings(pixel) + one_if(patch.lists(pixel))
+  }
+
+  depth = @depth
+  @count += 1
+  @area += patch.rect.area()
+  if @worst.size < @most {
+    @worst.push(patch, (a, b) => comes_before(b, a, depth))
+  } else if @worst.peek() is some(last) and comes_before(patch, last, depth) {
+    dropped = @worst.replace_first(patch, (a, b) => comes_before(b, a, depth))
+    @others = proof_only(@others + [dropped])
+  } else {
+    @others = proof_only(@others + [patch])
+  }
+}
+
+pub fn Ranking.finish(take self) -> Patches {
+  claim result.is_ranked((old self).most, (old self).depth)
+  claim every pixel: Pixel { listings(result.all(), pixel) == (old self).listings(pixel) }
+
+  depth = @depth
+  var worst = @worst.into_list()
+  worst.sort_with((a, b) => comes_before(a, b, depth))
+  Patches { worst, others: @others, count: @count, area: @area }
+}
+
+fn comes_before(first: Patch, second: Patch, depth: Millis) -> Bool {
+  (-first.shortfall(depth), first.rect.left, first.rect.bottom)
+    < (-second.shortfall(depth), second.rect.left, second.rect.bottom)
+}
