@@ -1,7 +1,6 @@
 // Works out everything in a table of areas, so that the report only has to print it.
 import ./coverage { Coverage }
 import ./levels
-import ./shortfall
 import ./sky { Exposure, Survey }
 
 // Rounding never makes a few pixels look like none, or nearly all of them look like all.
@@ -44,7 +43,8 @@ pub fn Areas.new(coverage: Coverage) -> Areas {
   claim result.describes(coverage.survey, coverage.exposures)
 
   whole = coverage.survey.target.area()
-  rows = levels.levels(coverage).map(level => Row {
+  found = levels.levels(coverage)
+  rows = found.map(level => Row {
     total: level.total,
     area: level.area,
     share: share(level.area, whole),
@@ -57,7 +57,7 @@ pub fn Areas.new(coverage: Coverage) -> Areas {
     rows,
     area,
     share: share(area, whole),
-    shortfall: shortfall.remaining(coverage),
+    shortfall: levels.shortfall(found, coverage.survey.depth),
   }
 }
 

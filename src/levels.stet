@@ -29,6 +29,13 @@ pub fn levels(coverage: Coverage) -> List<Level> {
     .sorted_by(level => level.total)
 }
 
+// The time that these areas lack, in pixel-milliseconds.
+pub fn shortfall(levels: [Level], depth: Millis) -> i128 {
+  claim result == levels.sum(level => max(depth - level.total, 0) * level.area)
+
+  levels.sum(level => i128(max(depth - level.total, 0)) * level.area)
+}
+
 // Counts the target's pixels that have reached the depth, without listing the totals.
 pub fn deep_area(coverage: Coverage) -> Int {
   claim result == coverage.survey.deep_area(coverage.exposures)

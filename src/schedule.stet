@@ -4,7 +4,6 @@ import ./constraints { Constraints, Goal }
 import ./coverage { Coverage }
 import ./levels
 import ./planner { Plan, Step }
-import ./shortfall
 import ./sky { Exposure, Survey }
 
 // `leaves` is the shortfall after the step, and `deep` is the share of the target that has then
@@ -83,19 +82,21 @@ pub spec fn Schedule.describes(
     }
 }
 
-// Makes the plan, and adds its exposures to the coverage.
+// Makes the plan, and adds its exposures to the coverage. `shortfall` is what it starts from.
 pub fn make(
   edit coverage: Coverage,
+  shortfall: i128,
   candidates: [Exposure],
   constraints: Constraints,
   limit: Size?,
 ) -> Schedule {
+  proved require shortfall == coverage.survey.shortfall(coverage.exposures)
   claim result.describes(coverage.survey, old coverage.exposures, candidates, constraints, limit)
   claim coverage.survey == old coverage.survey
   claim coverage.exposures == old coverage.exposures + result.exposures()
 
   spec taken = coverage.exposures
-  var lacking = shortfall.remaining(coverage), rows = List<Row>()
+  var lacking = shortfall, rows = List<Row>()
   Plan { steps, is_out_of_time } = planner.plan(edit coverage, candidates, constraints, limit)
   for k, step in steps {
     invariant rows.map(row => row.step) == steps[..k]

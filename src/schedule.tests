@@ -9,7 +9,13 @@ fn schedule_for(
 ) -> Schedule {
   camera = Camera { sensors: [rect(0, 0, 2, 1)], defects: [] }
   var coverage = Coverage(Survey { camera, target: rect(0, 0, 4, 1), depth: 5 }, [])
-  make(edit coverage, shifts.map(dx => Exposure { dx, dy: 0, duration: 3 }), constraints, limit)
+  make(
+    edit coverage,
+    4 * 5,
+    shifts.map(dx => Exposure { dx, dy: 0, duration: 3 }),
+    constraints,
+    limit,
+  )
 }
 
 test "each step leaves what the next one starts from, and takes its whole time" {

@@ -1,53 +1,8 @@
-// Measures the shortfall, and how much of it an exposure would remove, in pixel-milliseconds.
+// Measures how much of the shortfall an exposure would remove, in pixel-milliseconds.
 import parallel
 import ./coverage { Coverage }
 import ./line { Line }
-import ./sky { Exposure, Millis, Rect, Survey, max_seconds }
-
-pub fn remaining(coverage: Coverage) -> i128 {
-  claim result == coverage.survey.shortfall(coverage.exposures)
-
-  survey = coverage.survey
-  var sum: i128 = 0, left: Int = survey.target.left, index: Size = 0
-  while left < survey.target.right {
-    invariant survey.target.left <= left <= survey.target.right
-      and index <= coverage.totals.index_at(left)
-
-    // The columns before `left` are done.
-    invariant sum == range_list(survey.target.left, left)
-      .sum(x => survey.column_shortfall(coverage.exposures, x))
-
-    index = coverage.totals.seek(index, left)
-    right = coverage.totals.end(index, survey.target.right)
-    in_column = remaining_in(coverage.totals.value(index), survey)
-    prove every x in left..right {
-      lack_in(coverage.totals.at(x), survey) == survey.column_shortfall(coverage.exposures, x)
-    }
-
-    proof line.add_run(
-      survey.target.left,
-      left,
-      right,
-      in_column,
-      x => survey.column_shortfall(coverage.exposures, x),
-    )
-    sum += in_column * (right - left)
-    left = right
-  }
-
-  sum
-}
-
-spec fn lack_in(strip: Line<Int>, survey: Survey) -> Int {
-  range_list(survey.target.bottom, survey.target.top).sum(y => lack(strip.at(y), survey.depth))
-}
-
-fn remaining_in(strip: Line<Int>, survey: Survey) -> i128 {
-  proved require every y in survey.target.bottom..survey.target.top { strip.at(y) >= 0 }
-  claim result == lack_in(strip, survey)
-
-  strip.sum(survey.target.bottom, survey.target.top, total => i128(lack(total, survey.depth)))
-}
+import ./sky { Exposure, Millis, Rect, max_seconds }
 
 fn lack(total: Int, depth: Millis) -> Int {
   if total < depth { depth - total } else { 0 }

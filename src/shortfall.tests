@@ -1,6 +1,9 @@
+import ./areas { Areas }
 import ./model
 import ./samples { SmallExposure, SmallSurvey, rect, small_exposures }
-import ./sky { Camera, max_coordinate, max_seconds }
+import ./sky { Camera, Survey, max_coordinate, max_seconds }
+
+fn remaining(coverage: Coverage) -> i128 { Areas(coverage).shortfall }
 
 fn gain_of(coverage: Coverage, next: Exposure) -> i128 { gains(coverage, [next])[0] }
 
