@@ -1,11 +1,17 @@
 // Works out which of a camera's pixels record light.
 import ./line { Line, Run }
-import ./sky { Camera, Rect, max_coordinate }
+import ./sky { Camera, Exposure, Rect, max_coordinate }
 
 // Any pixel of the sky, less any shift, is inside `-reach..reach`.
 pub const reach = 2 * max_coordinate
 
-pub type Mask { pub readonly camera: Camera, pub readonly is_live: Line<Line<Bool>> }
+// `extent` is a rectangle around the sensors.
+pub type Mask {
+  pub readonly camera: Camera,
+  pub readonly extent: Rect,
+  pub readonly is_live: Line<Line<Bool>>,
+}
+  claim every sensor in @camera.sensors { sensor.is_within(@extent) }
   // A pixel is live just if it's on a sensor and in no defect, however many defects overlap there.
   claim every x in -reach..reach {
     every y in -reach..reach { @is_live.at(x).at(y) == @camera.is_live(x, y) }
@@ -17,7 +23,45 @@ pub fn Mask.new(take camera: Camera) -> Mask {
   sensors = covered(camera.sensors)
   defects = covered(camera.defects)
   is_live = overlay(sensors, defects, (is_sensor, is_dead) => is_sensor and not is_dead)
-  Mask { camera, is_live }
+  extent = around(camera.sensors)
+  Mask { camera, extent, is_live }
+}
+
+fn around(rects: [Rect]) -> Rect {
+  claim every rect in rects { rect.is_within(result) }
+
+  var extent = rects.first() else Rect { left: 0, bottom: 0, right: 1, top: 1 }
+  for rect in rects {
+    extent = Rect {
+      left: min(extent.left, rect.left),
+      bottom: min(extent.bottom, rect.bottom),
+      right: max(extent.right, rect.right),
+      top: max(extent.top, rect.top),
+    }
+  }
+
+  extent
+}
+
+// Whether the exposure comes near enough to put any light in the window.
+pub fn Mask.reaches(self, exposure: Exposure, window: Rect) -> Bool {
+  claim result or every x in window.left..window.right {
+    every y in window.bottom..window.top { not @camera.is_live(x - exposure.dx, y - exposure.dy) }
+  }
+
+  @extent.left + exposure.dx < window.right
+    and window.left < @extent.right + exposure.dx
+    and @extent.bottom + exposure.dy < window.top
+    and window.bottom < @extent.top + exposure.dy
+}
+
+// How many edges there are between the columns in `left..right`, and the most that one column has.
+pub fn Mask.edges_in(self, left: Int, right: Int) -> (Int, Int) {
+  first = @is_live.runs.partition_point(run => run.end <= left)
+  last = @is_live.runs.partition_point(run => run.end < right)
+  var most = 0
+  for index in first..=last { most = max(most, @is_live.value(index).runs.size - 1) }
+  (last - first, most)
 }
 
 // Which pixels are in at least one of the rectangles. It joins them by halves, since adding one at
