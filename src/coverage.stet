@@ -1,69 +1,166 @@
-// Adds up exposures over the target.
+// Adds up exposures over the target, a tile at a time. The totals of a long log don't fit in
+// memory, so only some tiles keep theirs, and the others are added up again when they're needed.
 import ./line { Line }
 import ./mask { Mask }
 import ./sky { Exposure, Rect, Survey }
+import ./tiles
 
-// `totals` has the target's strips from left to right, and each has its runs from bottom to top.
+// It has strips from left to right, and each has its runs from bottom to top.
+pub type Totals = Line<Line<Int>>
+
+// About how many runs one tile may have, and how many are kept in all. A run takes 16 bytes. These
+// decide only the time and the memory.
+pub data Budget { tile_runs: Size = 1 << 18, kept_runs: Size = 1 << 25 }
+
+pub type Tile { pub readonly bounds: Rect, kept: Frozen<Totals>? = none, runs: Int = 0 }
+
+// Each pixel in `bounds` has the durations of just those exposures that put a live pixel on it.
+pub spec fn are_totals(
+  totals: Totals,
+  survey: Survey,
+  exposures: [Exposure],
+  bounds: Rect,
+) -> Bool {
+  every x in bounds.left..bounds.right {
+    every y in bounds.bottom..bounds.top { totals.at(x).at(y) == survey.total_at(exposures, x, y) }
+  }
+}
+
+spec fn Tile.is_right(self, survey: Survey, exposures: [Exposure]) -> Bool {
+  if @kept is some(totals) { are_totals(totals.value, survey, exposures, @bounds) }
+}
+
+pub spec fn bounds_of(laid: [Tile]) -> List<Rect> { laid.map(tile => tile.bounds) }
+
+// `room` is how many more runs may be kept.
 pub type Coverage {
   pub readonly survey: Survey,
   pub readonly exposures: List<Exposure>,
   pub readonly mask: Mask,
-  pub readonly totals: Line<Line<Int>>,
+  pub readonly tiles: List<Tile>,
+  tile_runs: Size,
+  room: Int,
 }
   claim @mask.camera == @survey.camera
-  // Each pixel of the target has the durations of just those exposures that put a live pixel on it.
-  claim every x in @survey.target.left..@survey.target.right {
-    every y in @survey.target.bottom..@survey.target.top {
-      @totals.at(x).at(y) == @survey.total_at(@exposures, x, y)
-    }
-  }
+  claim tiles.is_tiling(bounds_of(@tiles), @survey.target)
+  claim every tile in @tiles { tile.is_right(@survey, @exposures) }
 
-pub fn Coverage.new(survey: Survey, exposures: [Exposure]) -> Coverage {
+pub fn Coverage.new(survey: Survey, exposures: [Exposure], budget: Budget = Budget {}) -> Coverage {
   claim result.survey == survey and result.exposures == exposures
 
   mask = Mask(survey.camera)
-  totals = add_up(survey, mask, exposures)
-  Coverage { survey, exposures, mask, totals }
+  var room: Int = budget.kept_runs
+  laid = lay(survey, mask, exposures, survey.target, budget.tile_runs, edit room)
+  Coverage { survey, exposures, mask, tiles: laid, tile_runs: budget.tile_runs, room }
+}
+
+// The totals of the tile at this index.
+pub fn Coverage.totals(self, index: Size) -> Frozen<Totals> {
+  require index < @tiles.size
+  claim are_totals(result.value, @survey, @exposures, @tiles[index].bounds)
+
+  @tiles[index].kept else Frozen.of(@totals_in(@tiles[index].bounds))
+}
+
+// Parts of the target that have its whole height, from left to right.
+pub fn Coverage.bands(self) -> List<Rect> {
+  claim tiles.is_tiling(result, @survey.target)
+
+  tiles.cut(@survey.target, @mask, @exposures, :band, @tile_runs)
+}
+
+pub fn Coverage.totals_in(self, bounds: Rect) -> Totals {
+  claim are_totals(result, @survey, @exposures, bounds)
+
+  add_up_near(@survey, @mask, @exposures, bounds)
 }
 
 pub fn Coverage.add(edit self, exposure: Exposure) {
   claim @survey == old @survey and @exposures == old @exposures + [exposure]
 
-  @totals = exposed(@totals, @mask, exposure, @survey.target)
   @exposures.push(exposure)
+  var laid = List<Tile>()
+  for tile in @tiles {
+    if not @mask.reaches(exposure, tile.bounds) {
+      laid.push(tile)
+      continue
+    }
+
+    // A tile that has outgrown its size is cut up.
+    @room += tile.runs
+    if tile.kept is some(totals) and tile.runs <= 2 * @tile_runs and @room > 0 {
+      laid.push(keep(exposed(totals.value, @mask, exposure, tile.bounds), tile.bounds, edit @room))
+    } else {
+      laid.append(lay(@survey, @mask, @exposures, tile.bounds, @tile_runs, edit @room))
+    }
+  }
+
+  @tiles = laid
+}
+
+// Cuts the window into tiles, which keep their totals for as long as there's room.
+fn lay(
+  survey: Survey,
+  mask: Mask,
+  exposures: [Exposure],
+  window: Rect,
+  tile_runs: Size,
+  edit room: Int,
+) -> List<Tile> {
+  proved require mask.camera == survey.camera
+  claim tiles.is_tiling(bounds_of(result), window)
+  claim every tile in result { tile.is_right(survey, exposures) }
+
+  var laid = List<Tile>()
+  for bounds in tiles.cut(window, mask, exposures, :block, tile_runs) {
+    laid.push(
+      if room > 0 {
+        keep(add_up_near(survey, mask, exposures, bounds), bounds, edit room)
+      } else {
+        Tile { bounds }
+      }
+    )
+  }
+
+  laid
+}
+
+fn keep(take totals: Totals, bounds: Rect, edit room: Int) -> Tile {
+  // A strip takes about as much memory as four runs.
+  runs = totals.runs.sum(strip => strip.value.runs.size + 4)
+  room -= runs
+  Tile { bounds, kept: Frozen.of(totals), runs }
+}
+
+fn add_up_near(survey: Survey, mask: Mask, exposures: [Exposure], bounds: Rect) -> Totals {
+  proved require mask.camera == survey.camera
+  claim are_totals(result, survey, exposures, bounds)
+
+  add_up(survey, mask, exposures.filter(exposure => mask.reaches(exposure, bounds)), bounds)
 }
 
 // It goes by halves, since adding one exposure at a time would sweep all the earlier ones again.
-fn add_up(survey: Survey, mask: Mask, exposures: [Exposure]) -> Line<Line<Int>> {
+fn add_up(survey: Survey, mask: Mask, exposures: [Exposure], bounds: Rect) -> Totals {
   proved require mask.camera == survey.camera
-  claim every x in survey.target.left..survey.target.right {
-    every y in survey.target.bottom..survey.target.top {
-      result.at(x).at(y) == survey.total_at(exposures, x, y)
-    }
-  }
+  claim are_totals(result, survey, exposures, bounds)
 
   decreases exposures.size
 
   unexposed = line.constant(line.constant(0))
   match exposures {
     [] => unexposed
-    [only] => exposed(unexposed, mask, only, survey.target)
+    [only] => exposed(unexposed, mask, only, bounds)
     else => {
       half = exposures.size / 2
-      earlier = add_up(survey, mask, exposures[..half])
-      later = add_up(survey, mask, exposures[half..])
-      added(earlier, later, 0, 0, survey.target, total => total)
+      earlier = add_up(survey, mask, exposures[..half], bounds)
+      later = add_up(survey, mask, exposures[half..], bounds)
+      added(earlier, later, 0, 0, bounds, total => total)
     }
   }
 }
 
-fn exposed(
-  totals: Line<Line<Int>>,
-  mask: Mask,
-  exposure: Exposure,
-  target: Rect,
-) -> Line<Line<Int>> {
-  added(totals, mask.is_live, exposure.dx, exposure.dy, target, is_live => if is_live {
+fn exposed(totals: Totals, mask: Mask, exposure: Exposure, bounds: Rect) -> Totals {
+  added(totals, mask.is_live, exposure.dx, exposure.dy, bounds, is_live => if is_live {
     exposure.duration
   } else {
     0
@@ -72,15 +169,15 @@ fn exposed(
 
 // Shifts `over`, and adds the time that each of its pixels stands for to the total beneath it.
 fn added<T>(
-  totals: Line<Line<Int>>,
+  totals: Totals,
   over: Line<Line<T>>,
   dx: Int,
   dy: Int,
-  target: Rect,
+  bounds: Rect,
   time: fn(T) -> Int,
-) -> Line<Line<Int>> {
-  claim every x in target.left..target.right {
-    every y in target.bottom..target.top {
+) -> Totals {
+  claim every x in bounds.left..bounds.right {
+    every y in bounds.bottom..bounds.top {
       result.at(x).at(y) == totals.at(x).at(y) + time(over.at(x - dx).at(y - dy))
     }
   }
@@ -89,16 +186,16 @@ fn added<T>(
     totals,
     over,
     dx,
-    target.left,
-    target.right,
+    bounds.left,
+    bounds.right,
     line.constant(0),
     (strip, over_strip) => {
       line.combine(
         strip,
         over_strip,
         dy,
-        target.bottom,
-        target.top,
+        bounds.bottom,
+        bounds.top,
         0,
         (total, value) => total + time(value),
       )

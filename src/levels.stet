@@ -1,7 +1,7 @@
 // Finds how much of the target received each total exposure.
-import ./coverage { Coverage }
+import ./coverage { Coverage, Totals }
 import ./line { Line }
-import ./sky { Millis, Rect, Survey }
+import ./sky { Millis, Rect }
 
 pub data Level { total: Int, area: Int }
 
@@ -17,11 +17,9 @@ pub fn levels(coverage: Coverage) -> List<Level> {
 
   claim every i in 1..result.size { result[i - 1].total < result[i].total }
 
-  areas = areas_by_total(coverage.totals, coverage.survey.target)
-  prove every total, area in areas {
-    area == coverage.survey.area_with(coverage.exposures, total)
-  } by {
-    counts_pixels(coverage, total)
+  var areas = Map<Int, Int>()
+  for index, tile in coverage.tiles {
+    add_tile(edit areas, coverage.totals(index).value, tile.bounds)
   }
 
   areas.entry_list()
@@ -36,19 +34,12 @@ pub fn shortfall(levels: [Level], depth: Millis) -> i128 {
   levels.sum(level => i128(max(depth - level.total, 0)) * level.area)
 }
 
-// Counts the target's pixels that have reached the depth, without listing the totals.
+// Counts the target's pixels that have reached the depth.
 pub fn deep_area(coverage: Coverage) -> Int {
   claim result == coverage.survey.deep_area(coverage.exposures)
   claim 0 <= result <= coverage.survey.target.area()
 
-  Survey { target, depth, .. } = coverage.survey
-  Int(coverage.totals.sum(target.left, target.right, strip => deep_in(strip, target, depth)))
-}
-
-fn deep_in(strip: Line<Int>, target: Rect, depth: Millis) -> i128 {
-  claim 0 <= result <= target.height()
-
-  strip.sum(target.bottom, target.top, total => if total >= depth { 1 } else { 0 })
+  levels(coverage).sum(level => if level.total >= coverage.survey.depth { level.area } else { 0 })
 }
 
 spec fn area_of(areas: Map<Int, Int>, total: Int) -> Int { areas.get(total) else 0 }
@@ -58,52 +49,40 @@ spec fn count_in(strip: Line<Int>, bottom: Int, top: Int, total: Int) -> Int {
   range_list(bottom, top).sum(y => if strip.at(y) == total { 1 } else { 0 })
 }
 
-// The same for the target's columns to the left of `right`.
-spec fn count_before(totals: Line<Line<Int>>, target: Rect, right: Int, total: Int) -> Int {
-  range_list(target.left, right).sum(x => count_in(totals.at(x), target.bottom, target.top, total))
+// The same for a tile's columns to the left of `right`.
+spec fn count_before(totals: Totals, tile: Rect, right: Int, total: Int) -> Int {
+  range_list(tile.left, right).sum(x => count_in(totals.at(x), tile.bottom, tile.top, total))
 }
 
-proof fn counts_pixels(coverage: Coverage, total: Int) {
-  claim count_before(coverage.totals, coverage.survey.target, coverage.survey.target.right, total)
-    == coverage.survey.area_with(coverage.exposures, total)
-
-  target = coverage.survey.target
-  prove every x in target.left..target.right {
-    count_in(coverage.totals.at(x), target.bottom, target.top, total)
-      == range_list(target.bottom, target.top)
-        .sum(y => if coverage.survey.total_at(coverage.exposures, x, y) == total { 1 } else { 0 })
-  }
-}
-
-fn areas_by_total(totals: Line<Line<Int>>, target: Rect) -> Map<Int, Int> {
-  claim result.values().sum() == target.area()
-  claim every _, area in result { area > 0 }
+fn add_tile(edit areas: Map<Int, Int>, totals: Totals, tile: Rect) {
+  proved require every _, area in areas { area > 0 }
+  claim areas.values().sum() == (old areas).values().sum() + tile.area()
+  claim every _, area in areas { area > 0 }
   claim every total: Int {
-    area_of(result, total) == count_before(totals, target, target.right, total)
+    area_of(areas, total)
+      == area_of(old areas, total) + count_before(totals, tile, tile.right, total)
   }
 
-  var areas = Map<Int, Int>(), left: Int = target.left, index: Size = 0
-  while left < target.right {
+  var left: Int = tile.left, index: Size = 0
+  while left < tile.right {
     index = totals.seek(index, left)
-    right = totals.end(index, target.right)
+    right = totals.end(index, tile.right)
     strip = totals.value(index)
-    add_strip(edit areas, strip, right - left, target.bottom, target.top)
+    add_strip(edit areas, strip, right - left, tile.bottom, tile.top)
     prove every total: Int {
-      area_of(areas, total) == count_before(totals, target, right, total)
+      area_of(areas, total) == area_of(old areas, total) + count_before(totals, tile, right, total)
     } by {
       line.add_run(
-        target.left,
+        tile.left,
         left,
         right,
-        count_in(strip, target.bottom, target.top, total),
-        x => count_in(totals.at(x), target.bottom, target.top, total),
+        count_in(strip, tile.bottom, tile.top, total),
+        x => count_in(totals.at(x), tile.bottom, tile.top, total),
       )
     }
 
     left = right
   }
-
-  areas
 }
 
 fn add_strip(edit areas: Map<Int, Int>, strip: Line<Int>, width: Int, bottom: Int, top: Int) {

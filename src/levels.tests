@@ -1,9 +1,10 @@
+import ./coverage { Budget }
 import ./model
-import ./samples { SmallExposure, SmallSurvey, rect, small_exposures }
+import ./samples { SmallBudget, SmallExposure, SmallSurvey, rect, small_exposures }
 import ./sky { Camera, Exposure, Survey, max_coordinate }
 
-fn pairs(survey: Survey, exposures: [Exposure]) -> List<(Int, Int)> {
-  levels(Coverage(survey, exposures)).map(level => (level.total, level.area))
+fn pairs(survey: Survey, exposures: [Exposure], budget: Budget = Budget {}) -> List<(Int, Int)> {
+  levels(Coverage(survey, exposures, budget)).map(level => (level.total, level.area))
 }
 
 test "a target that nothing has touched is all at zero" {
@@ -21,13 +22,21 @@ test "the largest target and the largest shifts are counted exactly" {
   expect pairs(survey, taken) == [(0, 2 * far * far), (5, 2 * far * far)]
 }
 
-test "the areas are the model's" (small: SmallSurvey, taken: List<SmallExposure>) {
+test "the areas are the model's" (
+  small: SmallSurvey,
+  taken: List<SmallExposure>,
+  runs: SmallBudget,
+) {
   exposures = small_exposures(taken)
-  expect pairs(small.survey(), exposures) == model.levels(small.survey(), exposures)
+  expect pairs(small.survey(), exposures, runs.budget()) == model.levels(small.survey(), exposures)
 }
 
-test "the deep area is the model's" (small: SmallSurvey, shots: List<SmallExposure>) {
+test "the deep area is the model's" (
+  small: SmallSurvey,
+  shots: List<SmallExposure>,
+  runs: SmallBudget,
+) {
   exposures = small_exposures(shots)
-  expect deep_area(Coverage(small.survey(), exposures))
+  expect deep_area(Coverage(small.survey(), exposures, runs.budget()))
     == model.deep_area(small.survey(), exposures)
 }

@@ -1,7 +1,7 @@
 // Lists the thin parts of the target, as rectangles that each have one total.
 part proofs/patches
 
-import ./coverage { Coverage }
+import ./coverage { Coverage, Totals }
 import ./line { Line }
 import ./ranking { Ranking }
 import ./sky { Exposure, Millis, Rect, Survey }
@@ -91,7 +91,7 @@ pub fn thin_patches(coverage: Coverage, most: Size) -> Patches {
   }
 
   var found = Found { open: [], closed: Ranking(most, coverage.survey.depth) }
-  found.sweep(coverage.totals, coverage.survey.target)
+  for band in coverage.bands() { found.sweep(coverage.totals_in(band), band) }
   close(edit found.closed, found.open)
   found.closed.finish()
 }
@@ -104,7 +104,7 @@ spec fn Found.listings(self, pixel: Pixel) -> Int {
 }
 
 // Goes on across `bounds`, from left to right.
-fn Found.sweep(edit self, totals: Line<Line<Int>>, bounds: Rect) {
+fn Found.sweep(edit self, totals: Totals, bounds: Rect) {
   claim @closed.most == old @closed.most and @closed.depth == old @closed.depth
   claim every pixel: Pixel {
     @listings(pixel)

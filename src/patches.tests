@@ -1,5 +1,5 @@
 import ./model
-import ./samples { Side, SmallExposure, SmallSurvey, rect, small_exposures }
+import ./samples { Side, SmallBudget, SmallExposure, SmallSurvey, rect, small_exposures }
 import ./sky { Camera, Exposure, Survey }
 
 const unshifted = [Exposure { dx: 0, dy: 0, duration: 5 }]
@@ -38,10 +38,11 @@ test "patches with equal shortfall go by x and then by y, whatever their shapes"
 test "the patches are the model's thin pixels, worst first" (
   small: SmallSurvey,
   taken: List<SmallExposure>,
+  runs: SmallBudget,
 ) {
   survey = small.survey()
   exposures = small_exposures(taken)
-  patches = all_patches(Coverage(survey, exposures))
+  patches = all_patches(Coverage(survey, exposures, runs.budget()))
   thin = model.pixels(survey, exposures).filter(pixel => pixel.total < survey.depth)
   for pixel in thin {
     expect patches
@@ -61,6 +62,7 @@ test "the worst few are the model's, and all are counted" (
   small: SmallSurvey,
   taken: [SmallExposure; 4],
   most: Side?,
+  runs: SmallBudget,
 ) {
   survey = small.survey()
   exposures = small_exposures(taken)
@@ -69,7 +71,7 @@ test "the worst few are the model's, and all are counted" (
     total: patch.total,
   })
 
-  found = thin_patches(Coverage(survey, exposures), most else 0)
+  found = thin_patches(Coverage(survey, exposures, runs.budget()), most else 0)
   expect found.worst == expected.first_items(most else 0)
   expect found.count == expected.size and found.area == expected.sum(patch => patch.rect.area())
 }

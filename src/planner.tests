@@ -1,5 +1,6 @@
+import ./coverage { Budget }
 import ./model
-import ./samples { Brief, SmallExposure, SmallSurvey, rect, small_exposures }
+import ./samples { Brief, SmallBudget, SmallExposure, SmallSurvey, rect, small_exposures }
 import ./sky { Camera }
 
 fn choices(
@@ -8,8 +9,9 @@ fn choices(
   candidates: [Exposure],
   limit: Size? = none,
   constraints: Constraints = Constraints {},
+  budget: Budget = Budget {},
 ) -> List<(Int, Int)> {
-  var coverage = Coverage(survey, taken)
+  var coverage = Coverage(survey, taken, budget)
   plan(edit coverage, candidates, constraints, limit).steps
     .map(step => (Int(step.candidate), Int(step.gain)))
 }
@@ -66,10 +68,16 @@ test "the plan is the model's" (
   taken: [SmallExposure; 2],
   offered: List<SmallExposure>,
   limit: Brief?,
+  runs: SmallBudget,
 ) {
   survey = small.survey()
-  expect choices(survey, small_exposures(taken), small_exposures(offered), limit)
-    == model.plan(survey, small_exposures(taken), small_exposures(offered), limit)
+  expect choices(
+    survey,
+    small_exposures(taken),
+    small_exposures(offered),
+    limit,
+    budget: runs.budget(),
+  ) == model.plan(survey, small_exposures(taken), small_exposures(offered), limit)
 }
 
 test "a longer copy of a candidate that gives the whole depth is never used" (

@@ -1,6 +1,6 @@
 // Runs the stages in turn. Its claim ties each number in the report to the input.
 import ./areas { Areas }
-import ./coverage { Coverage }
+import ./coverage { Budget, Coverage }
 import ./input { Input }
 import ./patches { Patches }
 import ./route { Route }
@@ -46,7 +46,9 @@ pub fn Results.new(given: Input, limit: Size?, wants_route: Bool, most_patches: 
   claim terminates
   claim result.describes(given, limit, wants_route, most_patches)
 
-  var coverage = Coverage(given.survey, given.taken)
+  // Only a plan comes back to a tile.
+  budget = if given.candidates.is_empty() { Budget { kept_runs: 0 } } else { Budget {} }
+  var coverage = Coverage(given.survey, given.taken, budget)
   live_area = coverage.mask.live_area()
   before = Areas(coverage)
   plan = schedule.make(edit coverage, before.shortfall, given.candidates, given.constraints, limit)

@@ -1,4 +1,5 @@
 // Shorthand for the tests, and small generated worlds in which things often overlap.
+import ./coverage { Budget }
 import ./line { Line }
 import ./sky { Camera, Exposure, Rect, Survey }
 
@@ -41,4 +42,12 @@ pub data SmallSurvey {
 pub fn SmallSurvey.survey(self) -> Survey {
   camera = small_camera(@sensors, @defects.filter_map(defect => defect))
   Survey { camera, target: @target.rect(), depth: @depth }
+}
+
+// Budgets so small that even these worlds are cut into tiles, of which all, some or none are kept.
+pub type FewRuns = Int where 0 <= it <= 15
+pub data SmallBudget { tile_runs: FewRuns, kept_runs: FewRuns? }
+
+pub fn SmallBudget.budget(self) -> Budget {
+  Budget { tile_runs: @tile_runs, kept_runs: 4 * (@kept_runs else 1000) }
 }

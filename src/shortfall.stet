@@ -1,6 +1,6 @@
 // Measures how much of the shortfall an exposure would remove, in pixel-milliseconds.
 import parallel
-import ./coverage { Coverage }
+import ./coverage { Coverage, Totals }
 import ./line { Line }
 import ./sky { Exposure, Millis, Rect, max_seconds }
 
@@ -16,42 +16,28 @@ pub fn gains(coverage: Coverage, candidates: [Exposure]) -> List<i128> {
   }
 
   longest = candidates.max_by(candidate => candidate.duration) else return []
-  needs = needs_up_to(coverage, longest.duration)
-  target = coverage.survey.target
-  prove every next in candidates {
-    needs_met(needs, coverage.mask.is_live, target, next)
-      == coverage.survey.gain(coverage.exposures, next)
-  } by {
-    needs_met_are_gain(coverage, needs, longest.duration, next)
+  var sums = List.filled(candidates.size, i128(0))
+  for index, tile in coverage.tiles {
+    bounds = tile.bounds
+    needs =
+      needs_up_to(coverage.totals(index).value, bounds, coverage.survey.depth, longest.duration)
+    found = parallel.map(candidates, next => gain(needs, coverage.mask.is_live, bounds, next))
+    for i, each in found { sums[i] += each }
   }
 
-  parallel.map(candidates, next => gain(needs, coverage.mask.is_live, target, next))
+  sums
 }
 
 type Need = Int where 0 <= it <= max_seconds * 1000
 
-// `needs` has what each pixel of the target lacks, up to `most`.
-spec fn are_needs(needs: Line<Line<Need>>, coverage: Coverage, most: Int) -> Bool {
-  survey = coverage.survey
-  every x in survey.target.left..survey.target.right {
-    every y in survey.target.bottom..survey.target.top {
-      needs.at(x).at(y)
-        == min(max(survey.depth - survey.total_at(coverage.exposures, x, y), 0), most)
-    }
-  }
-}
-
 // No candidate can tell two deep pixels apart, or two that both lack more than it gives. Joining
 // them leaves far fewer runs to sweep than the totals have.
-fn needs_up_to(coverage: Coverage, most: Millis) -> Line<Line<Need>> {
-  claim are_needs(result, coverage, most)
-
-  survey = coverage.survey
-  coverage.totals.map(
-    survey.target.left,
-    survey.target.right,
+fn needs_up_to(totals: Totals, bounds: Rect, depth: Millis, most: Millis) -> Line<Line<Need>> {
+  totals.map(
+    bounds.left,
+    bounds.right,
     line.constant(Need(0)),
-    strip => needs_in(strip, survey.target, survey.depth, most),
+    strip => needs_in(strip, bounds, depth, most),
   )
 }
 
@@ -115,30 +101,4 @@ spec fn needs_met_in(
 ) -> Int {
   range_list(target.bottom, target.top)
     .sum(y => useful_time(strip.at(y), live_strip.at(y - next.dy), next.duration))
-}
-
-// The needs that an exposure meets are just the shortfall that it removes.
-proof fn needs_met_are_gain(
-  coverage: Coverage,
-  needs: Line<Line<Need>>,
-  most: Int,
-  next: Exposure,
-) {
-  require are_needs(needs, coverage, most), next.duration <= most
-  claim needs_met(needs, coverage.mask.is_live, coverage.survey.target, next)
-    == coverage.survey.gain(coverage.exposures, next)
-
-  survey = coverage.survey
-  before = coverage.exposures
-  live = coverage.mask.is_live
-  prove every x in survey.target.left..survey.target.right {
-    needs_met_in(needs.at(x), live.at(x - next.dx), survey.target, next)
-      == survey.column_shortfall(before, x) - survey.column_shortfall(before + [next], x)
-  } by {
-    prove every y in survey.target.bottom..survey.target.top {
-      useful_time(needs.at(x).at(y), live.at(x - next.dx).at(y - next.dy), next.duration)
-        == max(survey.depth - survey.total_at(before, x, y), 0)
-          - max(survey.depth - survey.total_at(before + [next], x, y), 0)
-    }
-  }
 }

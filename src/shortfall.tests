@@ -1,6 +1,6 @@
 import ./areas { Areas }
 import ./model
-import ./samples { SmallExposure, SmallSurvey, rect, small_exposures }
+import ./samples { SmallBudget, SmallExposure, SmallSurvey, rect, small_exposures }
 import ./sky { Camera, Survey, max_coordinate, max_seconds }
 
 fn remaining(coverage: Coverage) -> i128 { Areas(coverage).shortfall }
@@ -31,10 +31,14 @@ test "the largest shortfall is exact" {
   expect gain_of(coverage, Exposure { dx: 0, dy: 0, duration: longest }) == remaining(coverage)
 }
 
-test "shortfall and gain are the model's" (small: SmallSurvey, shots: List<SmallExposure>) {
+test "shortfall and gain are the model's" (
+  small: SmallSurvey,
+  shots: List<SmallExposure>,
+  runs: SmallBudget,
+) {
   exposures = small_exposures(shots)
   for count, next in exposures {
-    coverage = Coverage(small.survey(), exposures[..count])
+    coverage = Coverage(small.survey(), exposures[..count], runs.budget())
     expect remaining(coverage) == model.shortfall(small.survey(), exposures[..count])
     expect gain_of(coverage, next) == model.gain(small.survey(), exposures[..count], next)
 
