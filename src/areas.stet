@@ -9,7 +9,14 @@ pub type Share = nearly_none | hundredths(Int) | nearly_all
 pub data Row { total: Int, area: Int, share: Share, is_thin: Bool }
 
 // `area` and `share` are for all the rows together.
-pub data Areas { exposure_count: Size, rows: List<Row>, area: Int, share: Share, shortfall: i128 }
+pub data Areas {
+  exposure_count: Size,
+  rows: List<Row>,
+  area: Int,
+  share: Share,
+  shortfall: i128,
+  deep_area: Int,
+}
 
 // A share is in hundredths of a percent, to the nearest, with a half rounded up.
 pub spec fn Share.describes(self, part: Int, whole: Int) -> Bool {
@@ -37,6 +44,7 @@ pub spec fn Areas.describes(self, survey: Survey, exposures: [Exposure]) -> Bool
     and @area == survey.target.area()
     and @share is :hundredths(10_000)
     and @shortfall == survey.shortfall(exposures)
+    and @deep_area == survey.deep_area(exposures)
 }
 
 pub fn Areas.new(coverage: Coverage) -> Areas {
@@ -58,6 +66,7 @@ pub fn Areas.new(coverage: Coverage) -> Areas {
     area,
     share: share(area, whole),
     shortfall: levels.shortfall(found, coverage.survey.depth),
+    deep_area: levels.deep_area(found, coverage.survey.depth),
   }
 }
 

@@ -34,12 +34,11 @@ pub fn shortfall(levels: [Level], depth: Millis) -> i128 {
   levels.sum(level => i128(max(depth - level.total, 0)) * level.area)
 }
 
-// Counts the target's pixels that have reached the depth.
-pub fn deep_area(coverage: Coverage) -> Int {
-  claim result == coverage.survey.deep_area(coverage.exposures)
-  claim 0 <= result <= coverage.survey.target.area()
+// How much of these areas has reached the depth.
+pub fn deep_area(levels: [Level], depth: Millis) -> Int {
+  claim result == levels.sum(level => if level.total >= depth { level.area } else { 0 })
 
-  levels(coverage).sum(level => if level.total >= coverage.survey.depth { level.area } else { 0 })
+  levels.sum(level => if level.total >= depth { level.area } else { 0 })
 }
 
 spec fn area_of(areas: Map<Int, Int>, total: Int) -> Int { areas.get(total) else 0 }

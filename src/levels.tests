@@ -37,6 +37,6 @@ test "the deep area is the model's" (
   runs: SmallBudget,
 ) {
   exposures = small_exposures(shots)
-  expect deep_area(Coverage(small.survey(), exposures, runs.budget()))
+  expect deep_area(levels(Coverage(small.survey(), exposures, runs.budget())), small.depth)
     == model.deep_area(small.survey(), exposures)
 }

@@ -1,8 +1,7 @@
 // Chooses further shifts, one at a time.
 import ./constraints { Constraints }
 import ./coverage { Coverage }
-import ./levels
-import ./shortfall
+import ./outlook { Outlook }
 import ./sky { Exposure, Survey }
 
 // `candidate` is the exposure's index among the candidates, and `gain` is the shortfall it removes.
@@ -81,13 +80,16 @@ pub spec fn time_at_shift(before: [Exposure], next: Exposure) -> Int {
 }
 
 // Adds candidates to the coverage until the goal is met, it has added `limit` of them, or none that
-// fits helps.
+// fits helps. `deep_area` is how much of the target has already reached the depth.
 pub fn plan(
   edit coverage: Coverage,
+  deep_area: Int,
   candidates: [Exposure],
   constraints: Constraints,
   limit: Size?,
 ) -> Plan {
+  proved require deep_area == coverage.survey.deep_area(coverage.exposures)
+
   // Even with no limit it ends, since each step removes some of a shortfall that can't go below 0.
   claim terminates
 
@@ -161,32 +163,28 @@ pub fn plan(
     == coverage.survey.shortfall(old coverage.exposures) - result.steps.sum(step => step.gain)
 
   var steps = List<Step>(), clock = 0
-  var deep_area = deep_area_if_needed(coverage, constraints)
+  var ahead = Outlook(coverage, candidates, deep_area)
   while limit != steps.size {
     decreases coverage.survey.shortfall(coverage.exposures)
     invariant coverage.survey.shortfall(coverage.exposures)
       == coverage.survey.shortfall(old coverage.exposures) - steps.sum(step => step.gain)
     invariant clock == time_used(steps)
-    invariant if deep_area is some(area) { area == coverage.survey.deep_area(coverage.exposures) }
-    invariant (deep_area is none) == constraints.is_empty()
+    invariant ahead.describes(coverage.survey, coverage.exposures, candidates)
 
-    if deep_area is some(area) and constraints.meets_goal(area, coverage.survey.target) { break }
-    gains = shortfall.gains(coverage, candidates)
-    step = best_step(coverage, candidates, gains, constraints, clock)
-      else return Plan { steps, is_out_of_time: gains.any(gain => gain > 0) }
+    if constraints.meets_goal(ahead.deep_area, coverage.survey.target) { break }
+    step = best_step(coverage, candidates, ahead.gains, constraints, clock)
+      else return Plan { steps, is_out_of_time: ahead.gains.any(gain => gain > 0) }
 
+    ahead.advance(coverage, candidates, step.exposure)
     coverage.add(step.exposure)
-    deep_area = deep_area_if_needed(coverage, constraints)
     clock = step.clock
-    steps.push(Step { ..step, deep_area })
+    steps.push(Step {
+      ..step,
+      deep_area: if constraints.is_empty() { none } else { ahead.deep_area },
+    })
   }
 
   Plan { steps, is_out_of_time: false }
-}
-
-// Counting takes a sweep, and a plan with no constraints has no use for it.
-fn deep_area_if_needed(coverage: Coverage, constraints: Constraints) -> Int? {
-  if constraints.is_empty() { none } else { levels.deep_area(coverage) }
 }
 
 fn best_step(

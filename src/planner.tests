@@ -12,7 +12,7 @@ fn choices(
   budget: Budget = Budget {},
 ) -> List<(Int, Int)> {
   var coverage = Coverage(survey, taken, budget)
-  plan(edit coverage, candidates, constraints, limit).steps
+  plan(edit coverage, model.deep_area(survey, taken), candidates, constraints, limit).steps
     .map(step => (Int(step.candidate), Int(step.gain)))
 }
 

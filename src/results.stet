@@ -51,7 +51,7 @@ pub fn Results.new(given: Input, limit: Size?, wants_route: Bool, most_patches: 
   var coverage = Coverage(given.survey, given.taken, budget)
   live_area = coverage.mask.live_area()
   before = Areas(coverage)
-  plan = schedule.make(edit coverage, before.shortfall, given.candidates, given.constraints, limit)
+  plan = schedule.make(edit coverage, before, given.candidates, given.constraints, limit)
   route: Route? = if wants_route and not plan.rows.is_empty() {
     Route(given.taken, plan.rows.map(row => row.step.exposure), given.constraints)
   } else {

@@ -1,8 +1,7 @@
 // Works out everything that's said about a plan, so that the report only has to print it.
-import ./areas { Share }
+import ./areas { Areas, Share }
 import ./constraints { Constraints, Goal }
 import ./coverage { Coverage }
-import ./levels
 import ./planner { Plan, Step }
 import ./sky { Exposure, Survey }
 
@@ -82,22 +81,23 @@ pub spec fn Schedule.describes(
     }
 }
 
-// Makes the plan, and adds its exposures to the coverage. `shortfall` is what it starts from.
+// Makes the plan, and adds its exposures to the coverage. `start` is the table that it starts from.
 pub fn make(
   edit coverage: Coverage,
-  shortfall: i128,
+  start: Areas,
   candidates: [Exposure],
   constraints: Constraints,
   limit: Size?,
 ) -> Schedule {
-  proved require shortfall == coverage.survey.shortfall(coverage.exposures)
+  proved require start.describes(coverage.survey, coverage.exposures)
   claim result.describes(coverage.survey, old coverage.exposures, candidates, constraints, limit)
   claim coverage.survey == old coverage.survey
   claim coverage.exposures == old coverage.exposures + result.exposures()
 
   spec taken = coverage.exposures
-  var lacking = shortfall, rows = List<Row>()
-  Plan { steps, is_out_of_time } = planner.plan(edit coverage, candidates, constraints, limit)
+  var lacking = start.shortfall, rows = List<Row>()
+  Plan { steps, is_out_of_time } =
+    planner.plan(edit coverage, start.deep_area, candidates, constraints, limit)
   for k, step in steps {
     invariant rows.map(row => row.step) == steps[..k]
     invariant lacking == coverage.survey.shortfall(coverage.exposures[..taken.size + k])
@@ -118,10 +118,11 @@ pub fn make(
 
   prove rows.map(row => row.step.exposure) == steps.map(step => step.exposure)
   proof no_shortfall_is_deep_enough(coverage.survey, coverage.exposures)
+  deep_area = steps.last()?.deep_area else start.deep_area
   ending: Ending = if lacking == 0 {
     :deep_enough
   } else if constraints.goal is some(goal)
-      and constraints.meets_goal(levels.deep_area(coverage), coverage.survey.target) {
+      and constraints.meets_goal(deep_area, coverage.survey.target) {
     :goal_met(goal)
   } else if limit == steps.size {
     :at_limit

@@ -11,7 +11,7 @@ fn schedule_for(
   var coverage = Coverage(Survey { camera, target: rect(0, 0, 4, 1), depth: 5 }, [])
   make(
     edit coverage,
-    4 * 5,
+    Areas(coverage),
     shifts.map(dx => Exposure { dx, dy: 0, duration: 3 }),
     constraints,
     limit,

@@ -1,9 +1,17 @@
 import ./areas { Areas }
 import ./model
 import ./samples { SmallBudget, SmallExposure, SmallSurvey, rect, small_exposures }
-import ./sky { Camera, Survey, max_coordinate, max_seconds }
+import ./sky { Camera, max_coordinate, max_seconds }
 
 fn remaining(coverage: Coverage) -> i128 { Areas(coverage).shortfall }
+
+fn outlook_of(coverage: Coverage, candidates: [Exposure]) -> Outlook {
+  Outlook(coverage, candidates, Areas(coverage).deep_area)
+}
+
+fn gains(coverage: Coverage, candidates: [Exposure]) -> List<i128> {
+  outlook_of(coverage, candidates).gains
+}
 
 fn gain_of(coverage: Coverage, next: Exposure) -> i128 { gains(coverage, [next])[0] }
 
@@ -46,5 +54,24 @@ test "shortfall and gain are the model's" (
     candidates = exposures[count..].first_items(3)
     expect gains(coverage, candidates)
       == candidates.map(each => i128(model.gain(small.survey(), exposures[..count], each)))
+  }
+}
+
+test "after each exposure, the gains and the deep area are the model's" (
+  small: SmallSurvey,
+  shots: [SmallExposure; 5],
+  offered: [SmallExposure; 3],
+  runs: SmallBudget,
+) {
+  survey = small.survey()
+  exposures = small_exposures(shots)
+  candidates = small_exposures(offered)
+  var coverage = Coverage(survey, exposures[..1], runs.budget())
+  var ahead = outlook_of(coverage, candidates)
+  for next in exposures[1..] {
+    ahead.advance(coverage, candidates, next)
+    coverage.add(next)
+    expect ahead.gains == candidates.map(each => i128(model.gain(survey, coverage.exposures, each)))
+    expect ahead.deep_area == model.deep_area(survey, coverage.exposures)
   }
 }
