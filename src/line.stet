@@ -113,18 +113,24 @@ pub fn Line.map<T, U: Equal + Owned>(
 const max_position = 1 << 32
 const max_term: i128 = 1 << 90
 
-// Adds up `term` at each position in `from..to`, with `over` moved along by `shift`.
+// Adds up `term` at each position in `from..to`, with `over` moved along by `shift`. It passes
+// over a run of `under` at once if that `is_blank`, which means that its terms are all 0.
 pub fn sum_pairs<A, B>(
   under: Line<A>,
   over: Line<B>,
   shift: Int,
   from: Int,
   to: Int,
+  is_blank: fn(A) -> Bool,
   term: fn(A, B) -> i128,
 ) -> i128 {
   proved require -max_position <= from <= max_position and -max_position <= to <= max_position
   proved require every position in from..to {
     0 <= term(under.at(position), over.at(position - shift)) <= max_term
+  }
+
+  proved require every position in from..to {
+    if is_blank(under.at(position)) { term(under.at(position), over.at(position - shift)) == 0 }
   }
 
   claim result
@@ -140,9 +146,13 @@ pub fn sum_pairs<A, B>(
       .sum(position => term(under.at(position), over.at(position - shift)))
 
     lower = under.seek(lower, start)
-    upper = over.seek(upper, start - shift)
-    end = under.end(lower, over.end(upper, to - shift) + shift)
-    value = term(under.value(lower), over.value(upper))
+    var end = under.end(lower, to), value: i128 = 0
+    if not is_blank(under.value(lower)) {
+      upper = over.seek(upper, start - shift)
+      end = over.end(upper, end - shift) + shift
+      value = term(under.value(lower), over.value(upper))
+    }
+
     proof add_run(
       from,
       start,
@@ -164,7 +174,7 @@ pub fn Line.sum(self, from: Int, to: Int, term: fn(T) -> i128) -> i128 {
   proved require every position in from..to { 0 <= term(@at(position)) <= max_term }
   claim result == range_list(from, to).sum(position => term(@at(position)))
 
-  sum_pairs(self, constant(false), 0, from, to, (value, _) => term(value))
+  sum_pairs(self, constant(false), 0, from, to, _ => false, (value, _) => term(value))
 }
 
 // A run of equal terms adds its value times its length to a sum.

@@ -29,5 +29,22 @@ test "two lines are swept as if a position at a time" (
     sum += expected
   }
 
-  expect sum_pairs(line_of(under), line_of(over), shift, from, to, (a, b) => i128(3 * a + b)) == sum
+  expect sum_pairs(
+    line_of(under),
+    line_of(over),
+    shift,
+    from,
+    to,
+    _ => false,
+    (a, b) => i128(3 * a + b),
+  ) == sum
+  expect sum_pairs(
+    line_of(under),
+    line_of(over),
+    shift,
+    from,
+    to,
+    a => a == 0,
+    (a, b) => i128(a * b),
+  ) == sum_pairs(line_of(under), line_of(over), shift, from, to, _ => false, (a, b) => i128(a * b))
 }

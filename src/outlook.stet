@@ -140,6 +140,7 @@ fn worth(falls: Falls, mask: Mask, tile: Rect, each: Exposure) -> i128 {
     each.dx,
     tile.left,
     tile.right,
+    strip => strip.rest.from == 0 and strip.runs.all(run => run.value.from == 0),
     (strip, live) => worth_in(strip, live, tile, each),
   )
 }
@@ -153,6 +154,7 @@ fn worth_in(strip: Line<Fall>, live: Line<Bool>, tile: Rect, each: Exposure) -> 
     each.dy,
     tile.bottom,
     tile.top,
+    fall => fall.from == 0,
     (fall, is_live) => i128(time_lost(fall, is_live, each.duration)),
   )
 }
