@@ -26,7 +26,7 @@ pub spec fn are_totals(
   }
 }
 
-spec fn Tile.is_right(self, survey: Survey, exposures: [Exposure]) -> Bool {
+pub spec fn Tile.is_right(self, survey: Survey, exposures: [Exposure]) -> Bool {
   if @kept is some(totals) { are_totals(totals.value, survey, exposures, @bounds) }
 }
 
@@ -54,25 +54,21 @@ pub fn Coverage.new(survey: Survey, exposures: [Exposure], budget: Budget = Budg
   Coverage { survey, exposures, mask, tiles: laid, tile_runs: budget.tile_runs, room }
 }
 
-// The totals of the tile at this index.
-pub fn Coverage.totals(self, index: Size) -> Frozen<Totals> {
-  require index < @tiles.size
-  claim are_totals(result.value, @survey, @exposures, @tiles[index].bounds)
+// The totals of one of its tiles or bands.
+pub fn Coverage.totals(self, tile: Tile) -> Frozen<Totals> {
+  proved require tile.is_right(@survey, @exposures)
+  claim are_totals(result.value, @survey, @exposures, tile.bounds)
 
-  @tiles[index].kept else Frozen.of(@totals_in(@tiles[index].bounds))
+  tile.kept else Frozen.of(add_up_near(@survey, @mask, @exposures, tile.bounds))
 }
 
-// Parts of the target that have its whole height, from left to right.
-pub fn Coverage.bands(self) -> List<Rect> {
-  claim tiles.is_tiling(result, @survey.target)
+// Tiles that have the target's whole height, from left to right. Its own often do.
+pub fn Coverage.bands(self) -> List<Tile> {
+  claim tiles.is_tiling(bounds_of(result), @survey.target)
+  claim every band in result { band.is_right(@survey, @exposures) }
 
-  tiles.cut(@survey.target, @mask, @exposures, :band, @tile_runs)
-}
-
-pub fn Coverage.totals_in(self, bounds: Rect) -> Totals {
-  claim are_totals(result, @survey, @exposures, bounds)
-
-  add_up_near(@survey, @mask, @exposures, bounds)
+  if @tiles.all(tile => tile.bounds.height() == @survey.target.height()) { return @tiles }
+  tiles.cut(@survey.target, @mask, @exposures, :band, @tile_runs).map(bounds => Tile { bounds })
 }
 
 pub fn Coverage.add(edit self, exposure: Exposure) {

@@ -11,9 +11,9 @@ fn gapped_row() -> Survey {
 const two_shifts = [Exposure { dx: 0, dy: 0, duration: 10 }, Exposure { dx: 1, dy: 0, duration: 3 }]
 
 fn total_at(coverage: Coverage, x: Int, y: Int) -> Int {
-  index = coverage.tiles.find_where(tile => model.has(tile.bounds, x, y))
+  tile = coverage.tiles.first_where(each => model.has(each.bounds, x, y))
     else panic("the tiles cover the target")
-  read_at(read_at(coverage.totals(index).value, x), y)
+  read_at(read_at(coverage.totals(tile).value, x), y)
 }
 
 test "a positive shift moves the camera to the right" {

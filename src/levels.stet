@@ -18,8 +18,8 @@ pub fn levels(coverage: Coverage) -> List<Level> {
   claim every i in 1..result.size { result[i - 1].total < result[i].total }
 
   var areas = Map<Int, Int>()
-  for index, tile in coverage.tiles {
-    add_tile(edit areas, coverage.totals(index).value, tile.bounds)
+  for tile in coverage.tiles {
+    add_tile(edit areas, coverage.totals(tile).value, tile.bounds)
   }
 
   areas.entry_list()

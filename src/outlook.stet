@@ -26,9 +26,9 @@ pub fn Outlook.new(coverage: Coverage, candidates: [Exposure], deep_area: Int) -
 
   most = longest(candidates)
   var gains = List.filled(candidates.size, i128(0))
-  for index, tile in coverage.tiles {
+  for tile in coverage.tiles {
     if not candidates.any(each => coverage.mask.reaches(each, tile.bounds)) { continue }
-    falls = falls_to_nothing(coverage.totals(index).value, tile.bounds, coverage.survey.depth, most)
+    falls = falls_to_nothing(coverage.totals(tile).value, tile.bounds, coverage.survey.depth, most)
     for i, gain in worth_to_each(falls, coverage.mask, tile.bounds, candidates) { gains[i] += gain }
   }
 
@@ -41,9 +41,9 @@ pub fn Outlook.advance(edit self, coverage: Coverage, candidates: [Exposure], ne
   claim @describes(coverage.survey, coverage.exposures + [next], candidates)
 
   most = longest(candidates)
-  for index, tile in coverage.tiles {
+  for tile in coverage.tiles {
     if not coverage.mask.reaches(next, tile.bounds) { continue }
-    totals = coverage.totals(index)
+    totals = coverage.totals(tile)
     falls = falls_by(next, totals.value, coverage.mask, tile.bounds, coverage.survey.depth, most)
     for i, loss in worth_to_each(falls, coverage.mask, tile.bounds, candidates) {
       @gains[i] -= loss

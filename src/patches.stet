@@ -91,7 +91,7 @@ pub fn thin_patches(coverage: Coverage, most: Size) -> Patches {
   }
 
   var found = Found { open: [], closed: Ranking(most, coverage.survey.depth) }
-  for band in coverage.bands() { found.sweep(coverage.totals_in(band), band) }
+  for band in coverage.bands() { found.sweep(coverage.totals(band).value, band.bounds) }
   close(edit found.closed, found.open)
   found.closed.finish()
 }

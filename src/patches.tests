@@ -71,7 +71,9 @@ test "the worst few are the model's, and all are counted" (
     total: patch.total,
   })
 
-  found = thin_patches(Coverage(survey, exposures, runs.budget()), most else 0)
+  var coverage = Coverage(survey, exposures[..2], runs.budget())
+  for next in exposures[2..] { coverage.add(next) }
+  found = thin_patches(coverage, most else 0)
   expect found.worst == expected.first_items(most else 0)
   expect found.count == expected.size and found.area == expected.sum(patch => patch.rect.area())
 }

@@ -1,6 +1,6 @@
 // Runs the stages in turn. Its claim ties each number in the report to the input.
 import ./areas { Areas }
-import ./coverage { Budget, Coverage }
+import ./coverage { Coverage }
 import ./input { Input }
 import ./patches { Patches }
 import ./route { Route }
@@ -46,9 +46,7 @@ pub fn Results.new(given: Input, limit: Size?, wants_route: Bool, most_patches: 
   claim terminates
   claim result.describes(given, limit, wants_route, most_patches)
 
-  // Only a plan comes back to a tile.
-  budget = if given.candidates.is_empty() { Budget { kept_runs: 0 } } else { Budget {} }
-  var coverage = Coverage(given.survey, given.taken, budget)
+  var coverage = Coverage(given.survey, given.taken)
   live_area = coverage.mask.live_area()
   before = Areas(coverage)
   plan = schedule.make(edit coverage, before, given.candidates, given.constraints, limit)
