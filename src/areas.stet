@@ -59,6 +59,7 @@ pub fn Areas.new(coverage: Coverage) -> Areas {
     is_thin: level.total < coverage.survey.depth,
   })
 
+  proof levels.give_the_sums(found, coverage.survey, coverage.exposures)
   area = rows.sum(row => row.area)
   Areas {
     exposure_count: coverage.exposures.size,

@@ -76,7 +76,14 @@ pub fn Coverage.add(edit self, exposure: Exposure) {
 
   @exposures.push(exposure)
   var laid = List<Tile>()
-  for tile in @tiles {
+  for k, tile in @tiles {
+    invariant every each in laid { each.is_right(@survey, @exposures) }
+    invariant every x: Int {
+      every y: Int {
+        tiles.count_at(bounds_of(laid), x, y) == tiles.count_at(bounds_of(@tiles)[..k], x, y)
+      }
+    }
+
     if not @mask.reaches(exposure, tile.bounds) {
       laid.push(tile)
       continue
@@ -108,7 +115,10 @@ fn lay(
   claim every tile in result { tile.is_right(survey, exposures) }
 
   var laid = List<Tile>()
-  for bounds in tiles.cut(window, mask, exposures, :block, tile_runs) {
+  pieces = tiles.cut(window, mask, exposures, :block, tile_runs)
+  for k, bounds in pieces {
+    invariant bounds_of(laid) == pieces[..k]
+
     laid.push(
       if room > 0 {
         keep(add_up_near(survey, mask, exposures, bounds), bounds, edit room)

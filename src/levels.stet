@@ -1,7 +1,11 @@
 // Finds how much of the target received each total exposure.
-import ./coverage { Coverage, Totals }
+part proofs/levels
+
+import ./coverage { Coverage, Totals, are_totals, bounds_of }
 import ./line { Line }
-import ./sky { Millis, Rect }
+import ./sky { Exposure, Millis, Rect, Survey }
+import ./sums
+import ./tiles
 
 pub data Level { total: Int, area: Int }
 
@@ -17,11 +21,7 @@ pub fn levels(coverage: Coverage) -> List<Level> {
 
   claim every i in 1..result.size { result[i - 1].total < result[i].total }
 
-  var areas = Map<Int, Int>()
-  for tile in coverage.tiles {
-    add_tile(edit areas, coverage.totals(tile).value, tile.bounds)
-  }
-
+  areas = areas_by_total(coverage)
   areas.entry_list()
     .map(entry => Level { total: entry.key, area: entry.value })
     .sorted_by(level => level.total)
@@ -29,15 +29,11 @@ pub fn levels(coverage: Coverage) -> List<Level> {
 
 // The time that these areas lack, in pixel-milliseconds.
 pub fn shortfall(levels: [Level], depth: Millis) -> i128 {
-  claim result == levels.sum(level => max(depth - level.total, 0) * level.area)
-
   levels.sum(level => i128(max(depth - level.total, 0)) * level.area)
 }
 
 // How much of these areas has reached the depth.
 pub fn deep_area(levels: [Level], depth: Millis) -> Int {
-  claim result == levels.sum(level => if level.total >= depth { level.area } else { 0 })
-
   levels.sum(level => if level.total >= depth { level.area } else { 0 })
 }
 
@@ -51,6 +47,42 @@ spec fn count_in(strip: Line<Int>, bottom: Int, top: Int, total: Int) -> Int {
 // The same for a tile's columns to the left of `right`.
 spec fn count_before(totals: Totals, tile: Rect, right: Int, total: Int) -> Int {
   range_list(tile.left, right).sum(x => count_in(totals.at(x), tile.bottom, tile.top, total))
+}
+
+spec fn count_within(survey: Survey, exposures: [Exposure], rect: Rect, total: Int) -> Int {
+  sums.over(rect, (x, y) => if survey.total_at(exposures, x, y) == total { 1 } else { 0 })
+}
+
+fn areas_by_total(coverage: Coverage) -> Map<Int, Int> {
+  claim result.values().sum() == coverage.survey.target.area()
+  claim every _, area in result { area > 0 }
+  claim every total: Int {
+    area_of(result, total) == coverage.survey.area_with(coverage.exposures, total)
+  } by {
+    tiles_have_every_total(coverage.survey, coverage.exposures, bounds_of(coverage.tiles), total)
+  }
+
+  var areas = Map<Int, Int>()
+  for k, tile in coverage.tiles {
+    invariant areas.values().sum() == bounds_of(coverage.tiles)[..k].sum(rect => rect.area())
+    invariant every _, area in areas { area > 0 }
+    invariant every total: Int {
+      area_of(areas, total) == bounds_of(coverage.tiles)[..k]
+        .sum(rect => count_within(coverage.survey, coverage.exposures, rect, total))
+    }
+
+    totals = coverage.totals(tile)
+    add_tile(edit areas, totals.value, tile.bounds)
+    prove every total: Int {
+      count_before(totals.value, tile.bounds, tile.bounds.right, total)
+        == count_within(coverage.survey, coverage.exposures, tile.bounds, total)
+    } by {
+      counts_pixels(totals.value, coverage.survey, coverage.exposures, tile.bounds, total)
+    }
+  }
+
+  proof tiles_have_the_area(bounds_of(coverage.tiles), coverage.survey.target)
+  areas
 }
 
 fn add_tile(edit areas: Map<Int, Int>, totals: Totals, tile: Rect) {

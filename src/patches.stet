@@ -1,10 +1,11 @@
 // Lists the thin parts of the target, as rectangles that each have one total.
 part proofs/patches
 
-import ./coverage { Coverage, Totals }
+import ./coverage { Coverage, Totals, bounds_of }
 import ./line { Line }
 import ./ranking { Ranking }
 import ./sky { Exposure, Millis, Rect, Survey }
+import ./tiles
 
 pub data Patch { rect: Rect, total: Int }
 
@@ -90,10 +91,35 @@ pub fn thin_patches(coverage: Coverage, most: Size) -> Patches {
     shortfalls_add_up(result.all(), coverage.survey, coverage.exposures)
   }
 
+  rank(coverage, most)
+}
+
+fn rank(coverage: Coverage, most: Size) -> Patches {
+  claim result.is_ranked(most, coverage.survey.depth)
+  claim lists_thin_pixels(result.all(), coverage.survey, coverage.exposures)
+
   var found = Found { open: [], closed: Ranking(most, coverage.survey.depth) }
-  for band in coverage.bands() { found.sweep(coverage.totals(band).value, band.bounds) }
+  bands = coverage.bands()
+  for k, band in bands {
+    invariant found.closed.most == most and found.closed.depth == coverage.survey.depth
+    invariant every pixel: Pixel {
+      found.listings(pixel)
+        == if is_thin(pixel, coverage.survey, coverage.exposures) {
+          tiles.count_at(bounds_of(bands)[..k], pixel.x, pixel.y)
+        } else {
+          0
+        }
+    }
+
+    found.sweep(coverage.totals(band).value, band.bounds)
+  }
+
   close(edit found.closed, found.open)
   found.closed.finish()
+}
+
+spec fn is_thin(pixel: Pixel, survey: Survey, exposures: [Exposure]) -> Bool {
+  pixel.total == survey.total_at(exposures, pixel.x, pixel.y) and pixel.total < survey.depth
 }
 
 // `open` has the patches that reach the sweep's edge, from the bottom up. They may still grow.

@@ -177,6 +177,7 @@ pub fn plan(
 
     ahead.advance(coverage, candidates, step.exposure)
     coverage.add(step.exposure)
+    proof deep_area_is_in_range(coverage.survey, coverage.exposures)
     clock = step.clock
     steps.push(Step {
       ..step,
@@ -230,6 +231,22 @@ fn best_step(
   exposure = candidates[best]
   wait = constraints.wait(coverage.exposures, exposure)
   Step { candidate: best, exposure, gain: most, wait, clock: clock + wait + exposure.duration }
+}
+
+proof fn deep_area_is_in_range(survey: Survey, exposures: [Exposure]) {
+  claim 0 <= survey.deep_area(exposures) <= survey.target.area()
+
+  target = survey.target
+  prove every x in target.left..target.right {
+    0 <= survey.deep_in_column(exposures, x) <= target.height()
+  }
+
+  sum_bounds(
+    range_list(target.left, target.right),
+    x => survey.deep_in_column(exposures, x),
+    0,
+    target.height(),
+  )
 }
 
 proof fn full_shift_gains_nothing(survey: Survey, before: [Exposure], next: Exposure) {
