@@ -1,6 +1,6 @@
 #!/bin/sh
 # A step's cost goes by what's near its shift, and not by the size of the field or of the plan so
-# far. Each of these plans would pass its limit many times over if every step swept the whole target.
+# far. Each of these plans would pass its limit if every step swept the whole target.
 set -eu
 . "$(dirname "$0")/common"
 

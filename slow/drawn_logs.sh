@@ -2,7 +2,7 @@
 # However long a log is, and whatever its shape, memory stays under one bound and no light is lost.
 # None of these would fit if the totals of its whole target were held at once.
 set -eu
-. "$(dirname "$0")/common"
+. "$(dirname "$0")/../test/common"
 
 # Takes a seed, a number of exposures, and how far their shifts spread in x and y. The target holds
 # every shifted copy of the camera. Three more shifts are drawn as candidates, and one is planned.
