@@ -85,11 +85,7 @@ fn skip_marks(line: [u8]) -> [u8] {
   claim result == after_marks(line)
 
   var rest = line
-  while rest.strip_prefix("\u{feff}") is some(shorter) {
-    invariant after_marks(rest) == after_marks(line)
-
-    rest = shorter
-  }
+  while rest.strip_prefix("\u{feff}") is some(shorter) { rest = shorter }
 
   rest
 }

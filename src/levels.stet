@@ -65,7 +65,6 @@ fn areas_by_total(coverage: Coverage) -> Map<Int, Int> {
   var areas = Map<Int, Int>()
   for k, tile in coverage.tiles {
     invariant areas.values().sum() == bounds_of(coverage.tiles)[..k].sum(rect => rect.area())
-    invariant every _, area in areas { area > 0 }
     invariant every total: Int {
       area_of(areas, total) == bounds_of(coverage.tiles)[..k]
         .sum(rect => count_within(coverage.survey, coverage.exposures, rect, total))

@@ -90,6 +90,7 @@ pub fn Outlook.advance(edit self, coverage: Coverage, candidates: [Exposure], ne
     }
   }
 
+  // The tiles add up to the whole target, both before and after.
   proof deep_by_tiles(pieces, survey, before)
   proof deep_by_tiles(pieces, survey, after)
   prove every i in 0..candidates.size { @gains[i] == survey.gain(after, candidates[i]) } by {
@@ -108,7 +109,6 @@ fn gains_on(tile: Tile, coverage: Coverage, candidates: [Exposure], most: Millis
   }
 
   falls = falls_to_nothing(coverage.totals(tile).value, tile.bounds, coverage.survey.depth, most)
-  prove fall_to_nothing(falls, tile.bounds, coverage.survey, coverage.exposures, most)
   prove every each in candidates {
     worth_of(falls, coverage.mask, tile.bounds, each)
       == gain_on(tile.bounds, coverage.survey, coverage.exposures, each)
@@ -147,7 +147,6 @@ fn Outlook.advance_on(
 
   totals = coverage.totals(tile)
   falls = falls_by(next, totals.value, coverage.mask, tile.bounds, coverage.survey.depth, most)
-  prove fall_between(falls, tile.bounds, survey, before, after, most)
   prove every each in candidates {
     worth_of(falls, coverage.mask, tile.bounds, each)
       == gain_on(tile.bounds, survey, before, each) - gain_on(tile.bounds, survey, after, each)

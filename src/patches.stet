@@ -101,7 +101,6 @@ fn rank(coverage: Coverage, most: Size) -> Patches {
   var found = Found { open: [], closed: Ranking(most, coverage.survey.depth) }
   bands = coverage.bands()
   for k, band in bands {
-    invariant found.closed.most == most and found.closed.depth == coverage.survey.depth
     invariant every pixel: Pixel {
       found.listings(pixel)
         == if is_thin(pixel, coverage.survey, coverage.exposures) {
@@ -178,7 +177,6 @@ fn cross_strip(open: [Patch], edit closed: Ranking, strip: Line<Int>, bounds: Re
   var grown = List<Patch>(), passed: Size = 0, bottom = bounds.bottom, index: Size = 0
   grown.reserve(open.size)
   while bottom < bounds.top {
-    invariant passed <= open.size
     invariant every pixel: Pixel {
       listings(grown, pixel) + closed.listings(pixel)
         == listings(open[..passed], pixel)
@@ -218,11 +216,6 @@ inline fn widened(piece: Patch, open: [Patch], edit passed: Size, edit closed: R
   }
 
   while passed < open.size and open[passed].rect.bottom < piece.rect.bottom {
-    invariant every pixel: Pixel {
-      closed.listings(pixel) - listings(open[..passed], pixel)
-        == (old closed).listings(pixel) - listings(open[..old passed], pixel)
-    }
-
     closed.add(open[passed])
     passed += 1
   }

@@ -169,6 +169,8 @@ pub fn plan(
     invariant coverage.survey.shortfall(coverage.exposures)
       == coverage.survey.shortfall(old coverage.exposures) - steps.sum(step => step.gain)
     invariant clock == time_used(steps)
+
+    // The gains are carried from step to step, and are never out of date.
     invariant ahead.describes(coverage.survey, coverage.exposures, candidates)
 
     if constraints.meets_goal(ahead.deep_area, coverage.survey.target) { break }
@@ -237,10 +239,6 @@ proof fn deep_area_is_in_range(survey: Survey, exposures: [Exposure]) {
   claim 0 <= survey.deep_area(exposures) <= survey.target.area()
 
   target = survey.target
-  prove every x in target.left..target.right {
-    0 <= survey.deep_in_column(exposures, x) <= target.height()
-  }
-
   sum_bounds(
     range_list(target.left, target.right),
     x => survey.deep_in_column(exposures, x),

@@ -84,8 +84,6 @@ pub proof fn at_least(rect: Rect, term: fn(Int, Int) -> Int, at_x: Int, at_y: In
 
   claim over(rect, term) >= term(at_x, at_y)
 
-  prove every x in rect.left..rect.right { in_column(rect, term, x) >= 0 }
-
   at_least_one(rect.bottom, rect.top, y => term(at_x, y), at_y)
   at_least_one(rect.left, rect.right, x => in_column(rect, term, x), at_x)
 }
@@ -178,8 +176,6 @@ proof fn only_between(
 
   claim range_list(from, to).sum(padded) == range_list(start, end).sum(term)
 
-  line.add_run(from, from, start, 0, padded)
   line.add_run(from, end, to, 0, padded)
   range_list_join(from, start, end)
-  sum_same(range_list(start, end), term, padded)
 }

@@ -11,12 +11,6 @@ proof fn counts_pixels(
   require are_totals(totals, survey, exposures, tile)
   claim count_before(totals, tile, tile.right, total)
     == count_within(survey, exposures, tile, total)
-
-  sums.same(
-    tile,
-    (x, y) => if totals.at(x).at(y) == total { 1 } else { 0 },
-    (x, y) => if survey.total_at(exposures, x, y) == total { 1 } else { 0 },
-  )
 }
 
 proof fn tiles_have_every_total(survey: Survey, exposures: [Exposure], pieces: [Rect], total: Int) {
@@ -34,8 +28,6 @@ proof fn tiles_have_every_total(survey: Survey, exposures: [Exposure], pieces: [
 proof fn area_is_its_pixels(rect: Rect) {
   claim sums.over(rect, (_, _) => 1) == rect.area()
 
-  prove every x in rect.left..rect.right { sums.in_column(rect, (_, _) => 1, x) == rect.height() }
-
   line.add_run(
     rect.left,
     rect.left,
@@ -51,9 +43,7 @@ proof fn tiles_have_the_area(pieces: [Rect], window: Rect) {
 
   sums.by_tiles(pieces, window, (_, _) => 1)
   area_is_its_pixels(window)
-  prove every rect in pieces { sums.over(rect, (_, _) => 1) == rect.area() } by {
-    area_is_its_pixels(rect)
-  }
+  prove every rect in pieces { sums.over(rect, (_, _) => 1) == rect.area() }
 }
 
 spec fn are_counted(levels: [Level], survey: Survey, exposures: [Exposure]) -> Bool {

@@ -94,12 +94,6 @@ proof fn out_of_reach_changes_nothing(
       survey.total_at(exposures + [next], x, y) == survey.total_at(exposures, x, y)
     }
   }
-
-  sums.same(
-    tile,
-    (x, y) => if survey.total_at(exposures, x, y) >= survey.depth { 1 } else { 0 },
-    (x, y) => if survey.total_at(exposures + [next], x, y) >= survey.depth { 1 } else { 0 },
-  )
 }
 
 proof fn whole_falls_are_gain(
