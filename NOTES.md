@@ -21,6 +21,8 @@ None.
 10. In its own order, the plan stops as soon as my goal is met, and never says so before it is.
 11. My route has each step of my plan exactly once, and nothing else.
 12. Each wait and clock in my route is right for the order shown.
+13. However long my log, the areas and the count of thin patches are exact, and the patches listed
+    are the worst.
 
 ## Other rules that a user would notice
 - Sensors may touch, but two that overlap or share a name are refused.
@@ -28,8 +30,8 @@ None.
   only by that sensor's size.
 - A line ends with LF or CR LF. One with another line break inside it (CR, VT, FF, U+0085, U+2028 or
   U+2029) is refused, even if that's in a comment.
-- A byte-order mark that isn't at the very start of a line is part of a word or a comment. So one
-  after an indent is refused, like any other stray character.
+- A byte-order mark that isn't at the very start of a line is part of a word or a comment. So a
+  keyword with one after its indent is refused.
 - A time or a goal may have an exponent, as in `1.5e3`. A slew or another number of pixels may not,
   and none of them has commas.
 - `readout 0` and `night 0` are refused, like any time of 0. For no readout, leave the line out.

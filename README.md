@@ -57,7 +57,8 @@ as `| head` does, it ends quietly with 141.
 ## The input
 
 The files are read in order, as one text. `-`, or no file at all, means standard input. `#` begins
-a comment. Byte-order marks at the very start of a line are skipped, so files may be joined by `cat`.
+a comment. Byte-order marks at the very start of a line are skipped, as joining files may leave
+them there.
 
 | Line | Meaning |
 |-|-|
@@ -145,17 +146,26 @@ the route keeps the plan's order, which always fits, and ends with this line:
 ## Time and memory
 
 The work depends on the numbers of edges, exposures and candidates, and not on the area. On four
-cores, with 400 candidates:
+cores:
 
-| Sensors | Defects | Taken + planned | Time | Memory |
-|-:|-:|-:|-:|-:|
-| 60 | 180 | 5 + 8 | 0.4 s | 25 MB |
-| 60 | 6,600 | 5 + 19 | 6 s | 200 MB |
-| 192 | 10,560 | 20 + 22 | 60 s | 1.3 GB |
+| Target | Sensors | Defects | Candidates | Taken + planned | Time | Memory |
+|-|-:|-:|-:|-:|-:|-:|
+| One field | 60 | 180 | 400 | 5 + 8 | 0.8 s | 30 MB |
+| One field | 60 | 6,600 | 400 | 5 + 19 | 8 s | 170 MB |
+| One field | 192 | 10,560 | 400 | 20 + 22 | 54 s | 620 MB |
+| 10 by 10 fields | 60 | 180 | 400 | 0 + 282 | 3 s | 80 MB |
+| One deep field | 60 | 180 | 0 | 1,000 + 0 | 35 s | 580 MB |
+| 30 by 30 fields | 60 | 180 | 0 | 3,600 + 0 | 41 s | 780 MB |
+| 30 by 30 fields | 60 | 180 | 400 | 3,600 + 239 | 54 s | 790 MB |
 
-Adding up what was taken needs time and memory in proportion to the square of the number of
-different shifts, so 1,000 of them on 8 sensors take 0.5 s and 300 MB. Each step of the plan then
-sweeps all of that again. A route adds about 1 s and 110 MB to a plan of a million steps.
+The target is added up a tile at a time, on one core. That takes time in proportion to the square of
+the number of different shifts, at worst. Tiles are kept until they fill 500 to 800 MB, and the rest
+are added up again when they're needed, so a longer log takes more time but hardly more memory. Only
+the patches that are listed are kept.
+
+Each step of the plan sweeps just the tiles that its exposure reaches. On one field that's all of
+them, so **after 1,000 dithers of one deep field, each step takes about 15 s.** A route adds about
+1 s and 110 MB to a plan of a million steps.
 
 ## What's proved, and what's tested
 
@@ -194,8 +204,7 @@ proofs go by the pixel-by-pixel definitions in src/sky.stet and the format in sr
   it says is left is exact.
 - The plan never adds an exposure at a shift that has already had the whole depth.
 - Working out the report always ends, even with no limit, but nothing is proved about how soon. A
-  night's plan for a wide field can take minutes. A candidate of 0.001 s is used a million times for
-  a depth of 1,000 s, which takes 500 MB.
+  candidate of 0.001 s is used a million times for a depth of 1,000 s, which takes 500 MB.
 
 **The route**
 
@@ -212,10 +221,14 @@ shortfall because earlier rows have filled all that it covers.
 
 **The patches**
 
-- The full list, before `--patches` cuts it, has each thin pixel once, with its total, and no other
-  pixel.
+- The patches that are counted, listed or not, have each thin pixel once, with its total, and no
+  other pixel.
 - Each patch's shortfall is what its own pixels lack, and together they have all of the thin area
-  and all of the shortfall. The worst come first, and ties go by x and then by y.
+  and all of the shortfall.
+- As many are listed as `--patches` asks for, or all if there are fewer. The worst come first, ties
+  go by x and then by y, and none that's left out would come before one that's listed.
+
+How the thin pixels are grouped into patches, on which their count depends, is only tested.
 
 **Where the proofs stop.** They say nothing about a run that overflows or runs out of memory, which
 stops with no report. Overflow is checked at run time wherever it isn't ruled out. These are only
@@ -226,10 +239,14 @@ tested:
   with a bad line put in, and are given each kind of line break.
 - Which words count as numbers, and which number each stands for, since the proofs read them in the
   same way as the code does.
-- Putting each number, thin mark and ending into its text and its place, choosing the plan's
-  columns, and cutting the list of patches at `--patches`. The whole printed report is compared with
-  that of a slow model, which visits every pixel and has its own printing, both with and without a
-  night, waits, a goal and a route. So are the shapes of the patches. Each stage is compared with
-  the model too. The line that says a route keeps the plan's order has an example of its own.
-- The other exit codes, a camera of real size, and the time taken by very many lines of each kind
-  and by long routes.
+- Putting each number, thin mark and ending into its text and its place, and choosing the plan's
+  columns. The whole printed report is compared with that of a slow model, which visits every pixel
+  and has its own printing, both with and without a night, waits, a goal and a route. The line that
+  says a route keeps the plan's order has an example of its own.
+- The shapes of the patches. They're compared with the model's, as is each other stage, with the
+  target cut into tiles of as little as one column.
+- The other exit codes, a camera of real size, and the time and memory taken by long logs, wide
+  fields, very many lines of each kind and long routes.
+
+The scripts in slow/ take about a minute each, so `stet test --scripts` leaves them out. Run each in
+an empty folder, with the built program's path in `PROGRAM`.
