@@ -1,5 +1,6 @@
 // These tests run the real main on a simulated machine.
 import server/scenarios { CommandResult, run_command, start_command }
+import ./cases
 import ./constraints { Constraints }
 import ./faults { Fault }
 import ./nights { Night, SmallConstraints }
@@ -56,6 +57,25 @@ test "the input may come from files, from standard input or from both" with scen
     expect run_command("camera night") == expected
     expect run_command("camera -", input: night) == expected
     expect run_command("", input: "\u{feff}{camera}\n{night}".replace("\n", "\r\n")) == expected
+  })
+}
+
+test "a log that's named twice counts twice, and a file needs no last line break" with scenarios {
+  expected = cases.named("night_just_too_short.txt").report
+  with_tool(() => {
+    scenarios.write_file("field.txt", "sensor A 0 0 4 4\ntarget 0 0 6 4\ndepth 1.5e3\n")
+    scenarios.write_file("log.txt", "taken 0 0 750")
+    tonight = "candidate 2 0 600\nnight 619.999\nreadout 20\ngoal 90\n"
+    expect run_command("field.txt log.txt - log.txt --route", input: tonight)
+      == CommandResult { stdout: expected }
+  })
+}
+
+test "each worked example gets its report" with scenarios {
+  example = cases.named(each(cases.names()))
+  with_tool(() => {
+    expect run_command(example.options, input: example.input)
+      == CommandResult { stdout: example.report }
   })
 }
 
@@ -140,6 +160,28 @@ test "a log whose lines end in CR isn't dropped as one comment" with scenarios {
   })
 }
 
+test "a line that ends in CR is refused with its own file and line" with scenarios {
+  with_tool(() => {
+    scenarios.write_file("field.txt", "sensor A 0 0 4 4\ntarget 0 0 4 4\ndepth 60\n")
+    scenarios.write_file("log.txt", "taken 0 0 30\n# second night\rtaken 0 0 30\r")
+    expect run_command("field.txt log.txt") == CommandResult {
+      exit_code: 1,
+      stderr: "mosaic: log.txt:2: there's a line break here that isn't LF or CR LF\n",
+    }
+  })
+}
+
+test "sensors may touch, but one that shares a pixel with another is refused" with scenarios {
+  with_tool(() => {
+    sensors = "sensor A 0 0 4 4\nsensor B 4 0 4 4\nsensor C 7 3 4 4\n"
+    scenarios.write_file("camera.txt", "{sensors}target 0 0 8 4\ndepth 60\n")
+    expect run_command("camera.txt") == CommandResult {
+      exit_code: 1,
+      stderr: "mosaic: camera.txt:3: sensor C overlaps sensor B\n",
+    }
+  })
+}
+
 test "a missing file or an unknown option exits with 2" with scenarios {
   with_tool(() => {
     expect run_command("x")
@@ -164,6 +206,17 @@ test "a file that can't be read gives no report, even if the others are enough" 
   with_tool(() => {
     outcome = run_command(each("camera night x", "x camera night", "camera . night"))
     expect outcome.exit_code == 2 and outcome.stdout == ""
+  })
+}
+
+test "a missing file is named, even after one that would give a plan" with scenarios {
+  with_tool(() => {
+    scenarios.write_file(
+      "field.txt",
+      "sensor A 0 0 4 4\ntarget 0 0 4 4\ndepth 60\ncandidate 0 0 60\n",
+    )
+    expect run_command("field.txt lost.txt")
+      == CommandResult { exit_code: 2, stderr: "mosaic: \"lost.txt\": no such file or folder\n" }
   })
 }
 
