@@ -4,7 +4,7 @@ import ./areas { Areas, Share }
 import ./constraints { Percent }
 import ./results { Results }
 import ./route { Route }
-import ./schedule { Row, Schedule }
+import ./schedule { Schedule }
 import ./sky { Seconds }
 
 pub fn render(results: Results) -> Text {
@@ -53,19 +53,19 @@ fn plan(schedule: Schedule) -> Text {
       "No candidate that would help fits in the {seconds(time_left)} s left."
   }
 
-  listing = if count == 0 { "" } else { step_table(schedule.rows) }
+  listing = if count == 0 { "" } else { step_table(schedule) }
   "Plan ({count.with_noun("further shift")}, {seconds(schedule.time)} s)\n{listing}  {ending}\n"
 }
 
 // A plan that was made under constraints has three more columns.
-fn step_table(steps: [Row]) -> Text {
-  var rows: List<List<Text>> = if steps.any(row => row.deep is not none) {
+fn step_table(schedule: Schedule) -> Text {
+  var rows: List<List<Text>> = if schedule.has_constraints {
     [["step", "dx", "dy", "wait", "seconds", "clock", "removes", "leaves", "deep"]]
   } else {
     [["step", "dx", "dy", "seconds", "removes", "leaves"]]
   }
 
-  for index, row in steps {
+  for index, row in schedule.rows {
     step = row.step
     number = "{index + 1}"
     dx = "{step.exposure.dx}"
@@ -73,9 +73,10 @@ fn step_table(steps: [Row]) -> Text {
     time = seconds(step.exposure.duration)
     removes = pixel_seconds(step.gain)
     leaves = pixel_seconds(row.leaves)
-    if row.deep is some(deep) {
+    if schedule.has_constraints {
       wait = seconds(step.wait)
-      rows.push([number, dx, dy, wait, time, seconds(step.clock), removes, leaves, percent(deep)])
+      clock = seconds(step.clock)
+      rows.push([number, dx, dy, wait, time, clock, removes, leaves, percent(row.deep)])
     } else {
       rows.push([number, dx, dy, time, removes, leaves])
     }

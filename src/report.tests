@@ -26,6 +26,6 @@ test "any time or shortfall is printed as the model prints it" (time: Size, pixe
 
 test "a goal has no trailing zeros" {
   (goal, text) = each((1, "0.01"), (1000, "10"), (9950, "99.5"))
-  expect plan(Schedule { rows: [], time: 0, ending: :goal_met(goal) })
+  expect plan(Schedule { rows: [], time: 0, ending: :goal_met(goal), has_constraints: true })
     .ends_with("the goal of {text}%.\n")
 }

@@ -28,7 +28,7 @@ test "the clock has the waits, and the plan's time doesn't" {
   schedule = schedule_for([0, 2], none, Constraints { readout: 1, slew: 500 })
   expect schedule.rows.map(row => (row.step.wait, row.step.clock))
     == [(1, 4), (4, 11), (4, 18), (4, 25)]
-  expect schedule.rows.filter_map(row => row.deep)
+  expect schedule.rows.map(row => row.deep)
     == [0, 0, 5000, 10_000].map(count => Share.hundredths(count))
   expect schedule.time == 12
 }

@@ -75,6 +75,55 @@ pub proof fn zero(rect: Rect, term: fn(Int, Int) -> Int) {
   scale(rect, 0, term, term)
 }
 
+pub proof fn constant(rect: Rect, value: Int, term: fn(Int, Int) -> Int) {
+  require every x in rect.left..rect.right {
+    every y in rect.bottom..rect.top { term(x, y) == value }
+  }
+
+  claim over(rect, term) == value * rect.area()
+
+  prove every x in rect.left..rect.right { in_column(rect, term, x) == value * rect.height() } by {
+    line.add_run(rect.bottom, rect.bottom, rect.top, value, y => term(x, y))
+  }
+
+  line.add_run(
+    rect.left,
+    rect.left,
+    rect.right,
+    value * rect.height(),
+    x => in_column(rect, term, x),
+  )
+}
+
+// Terms that aren't negative add up to 0 just if they all are 0.
+pub proof fn zero_only_if_all_are(rect: Rect, term: fn(Int, Int) -> Int) {
+  require every x in rect.left..rect.right {
+    every y in rect.bottom..rect.top { term(x, y) >= 0 }
+  }
+
+  claim (over(rect, term) == 0) == every x in rect.left..rect.right {
+    every y in rect.bottom..rect.top { term(x, y) == 0 }
+  }
+
+  prove every x in rect.left..rect.right {
+    in_column(rect, term, x) >= 0
+      and (in_column(rect, term, x) == 0) == every y in rect.bottom..rect.top { term(x, y) == 0 }
+  } by {
+    zero_sum(rect.bottom, rect.top, y => term(x, y))
+  }
+
+  zero_sum(rect.left, rect.right, x => in_column(rect, term, x))
+}
+
+proof fn zero_sum(from: Int, to: Int, term: fn(Int) -> Int) {
+  require every at in from..to { term(at) >= 0 }
+  claim range_list(from, to).sum(term) >= 0
+  claim (range_list(from, to).sum(term) == 0) == every at in from..to { term(at) == 0 }
+  decreases max(to - from, 0)
+
+  if from < to { zero_sum(from, to - 1, term) }
+}
+
 // Terms that aren't negative add up to at least any one of them.
 pub proof fn at_least(rect: Rect, term: fn(Int, Int) -> Int, at_x: Int, at_y: Int) {
   require rect.has(at_x, at_y),
