@@ -45,8 +45,8 @@ spec fn count_in(strip: Line<Int>, bottom: Int, top: Int, total: Int) -> Int {
 }
 
 // The same for a tile's columns to the left of `right`.
-spec fn count_before(totals: Totals, tile: Rect, right: Int, total: Int) -> Int {
-  range_list(tile.left, right).sum(x => count_in(totals.at(x), tile.bottom, tile.top, total))
+spec fn count_before(totals: Totals, bounds: Rect, right: Int, total: Int) -> Int {
+  range_list(bounds.left, right).sum(x => count_in(totals.at(x), bounds.bottom, bounds.top, total))
 }
 
 spec fn count_within(survey: Survey, exposures: [Exposure], rect: Rect, total: Int) -> Int {
@@ -84,30 +84,31 @@ fn areas_by_total(coverage: Coverage) -> Map<Int, Int> {
   areas
 }
 
-fn add_tile(edit areas: Map<Int, Int>, totals: Totals, tile: Rect) {
+fn add_tile(edit areas: Map<Int, Int>, totals: Totals, bounds: Rect) {
   proved require every _, area in areas { area > 0 }
-  claim areas.values().sum() == (old areas).values().sum() + tile.area()
+  claim areas.values().sum() == (old areas).values().sum() + bounds.area()
   claim every _, area in areas { area > 0 }
   claim every total: Int {
     area_of(areas, total)
-      == area_of(old areas, total) + count_before(totals, tile, tile.right, total)
+      == area_of(old areas, total) + count_before(totals, bounds, bounds.right, total)
   }
 
-  var left: Int = tile.left, index: Size = 0
-  while left < tile.right {
+  var left: Int = bounds.left, index: Size = 0
+  while left < bounds.right {
     index = totals.seek(index, left)
-    right = totals.end(index, tile.right)
+    right = totals.end(index, bounds.right)
     strip = totals.value(index)
-    add_strip(edit areas, strip, right - left, tile.bottom, tile.top)
+    add_strip(edit areas, strip, right - left, bounds.bottom, bounds.top)
     prove every total: Int {
-      area_of(areas, total) == area_of(old areas, total) + count_before(totals, tile, right, total)
+      area_of(areas, total)
+        == area_of(old areas, total) + count_before(totals, bounds, right, total)
     } by {
       line.add_run(
-        tile.left,
+        bounds.left,
         left,
         right,
-        count_in(strip, tile.bottom, tile.top, total),
-        x => count_in(totals.at(x), tile.bottom, tile.top, total),
+        count_in(strip, bounds.bottom, bounds.top, total),
+        x => count_in(totals.at(x), bounds.bottom, bounds.top, total),
       )
     }
 

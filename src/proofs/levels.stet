@@ -5,12 +5,12 @@ proof fn counts_pixels(
   totals: Totals,
   survey: Survey,
   exposures: [Exposure],
-  tile: Rect,
+  bounds: Rect,
   total: Int,
 ) {
-  require are_totals(totals, survey, exposures, tile)
-  claim count_before(totals, tile, tile.right, total)
-    == count_within(survey, exposures, tile, total)
+  require are_totals(totals, survey, exposures, bounds)
+  claim count_before(totals, bounds, bounds.right, total)
+    == count_within(survey, exposures, bounds, total)
 }
 
 proof fn tiles_have_every_total(survey: Survey, exposures: [Exposure], pieces: [Rect], total: Int) {
