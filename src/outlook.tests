@@ -1,9 +1,9 @@
 import ./areas { Areas }
 import ./model
-import ./samples { SmallBudget, SmallExposure, SmallSurvey, rect, small_exposures }
-import ./sky { Camera, max_coordinate, max_seconds }
-
-fn remaining(coverage: Coverage) -> i128 { Areas(coverage).shortfall }
+import ./samples {
+  SmallBudget, SmallExposure, SmallSurvey, largest_survey, rect, shot, small_exposures,
+}
+import ./sky { Camera }
 
 fn outlook_of(coverage: Coverage, candidates: [Exposure]) -> Outlook {
   Outlook(coverage, candidates, Areas(coverage).deep_area)
@@ -18,28 +18,19 @@ fn gain_of(coverage: Coverage, next: Exposure) -> i128 { gains(coverage, [next])
 test "time beyond the depth, or outside the target, removes nothing" {
   camera = Camera { sensors: [rect(0, 0, 2, 1)], defects: [] }
   survey = Survey { camera, target: rect(0, 0, 3, 1), depth: 10 }
-  coverage = Coverage(survey, [Exposure { dx: 0, dy: 0, duration: 7 }])
-  expect remaining(coverage) == 3 + 3 + 10
-  expect gain_of(coverage, Exposure { dx: 1, dy: 0, duration: 100 }) == 3 + 10
-  expect gain_of(coverage, Exposure { dx: 2, dy: 0, duration: 4 }) == 4
-  expect gain_of(coverage, Exposure { dx: 3, dy: 0, duration: 4 }) == 0
+  coverage = Coverage(survey, [shot(0, duration: 7)])
+  expect gain_of(coverage, shot(1, duration: 100)) == 3 + 10
+  expect gain_of(coverage, shot(2, duration: 4)) == 4
+  expect gain_of(coverage, shot(3, duration: 4)) == 0
 }
 
-test "the largest shortfall is exact" {
-  whole = rect(-max_coordinate, -max_coordinate, 2 * max_coordinate, 2 * max_coordinate)
-  longest = max_seconds * 1000
-  survey = Survey {
-    camera: Camera { sensors: [whole], defects: [] },
-    target: whole,
-    depth: longest,
-  }
-
-  coverage = Coverage(survey, [])
-  expect remaining(coverage) == 40_000_000_000_000_000_000_000_000_000
-  expect gain_of(coverage, Exposure { dx: 0, dy: 0, duration: longest }) == remaining(coverage)
+test "the largest gain is exact" {
+  survey = largest_survey()
+  expect gain_of(Coverage(survey, []), shot(0, duration: survey.depth))
+    == 40_000_000_000_000_000_000_000_000_000
 }
 
-test "shortfall and gain are the model's" (
+test "the gains are the model's" (
   small: SmallSurvey,
   shots: List<SmallExposure>,
   runs: SmallBudget,
@@ -47,7 +38,6 @@ test "shortfall and gain are the model's" (
   exposures = small_exposures(shots)
   for count, next in exposures {
     coverage = Coverage(small.survey(), exposures[..count], runs.budget())
-    expect remaining(coverage) == model.shortfall(small.survey(), exposures[..count])
     expect gain_of(coverage, next) == model.gain(small.survey(), exposures[..count], next)
 
     // Candidates of different lengths are measured together.

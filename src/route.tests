@@ -1,27 +1,25 @@
 import ./model
-import ./samples { SmallExposure, small_exposures }
+import ./samples { SmallExposure, shot, small_exposures }
 import ./sky { max_coordinate }
 
-fn at(dx: Int, dy: Int = 0) -> Exposure { Exposure { dx, dy, duration: 10_000 } }
-
 test "the route starts at the last shift taken, or else with the first step" {
-  planned = [at(9), at(0), at(5)]
-  expect nearest_first([at(9), at(1)], planned) == [1, 2, 0]
+  planned = [shot(9), shot(0), shot(5)]
+  expect nearest_first([shot(9), shot(1)], planned) == [1, 2, 0]
   expect nearest_first([], planned) == [0, 2, 1]
-  expect nearest_first([at(0)], []).is_empty() and nearest_first([], []).is_empty()
+  expect nearest_first([shot(0)], []).is_empty() and nearest_first([], []).is_empty()
 }
 
 test "the distance is the larger of the two changes" {
-  expect nearest_first([at(0)], [at(5, 0), at(-4, 4)]) == [1, 0]
-  expect nearest_first([at(0)], [at(1, -5), at(4, 0)]) == [1, 0]
+  expect nearest_first([shot(0)], [shot(5, 0), shot(-4, 4)]) == [1, 0]
+  expect nearest_first([shot(0)], [shot(1, -5), shot(4, 0)]) == [1, 0]
 
   far = max_coordinate
-  expect nearest_first([at(-far, far)], [at(far, far), at(far - 1, 1 - far)]) == [1, 0]
+  expect nearest_first([shot(-far, far)], [shot(far, far), shot(far - 1, 1 - far)]) == [1, 0]
 }
 
 test "a tie goes to the lower step, and each step at a shift keeps its place" {
-  expect nearest_first([at(0)], [at(2), at(-2), at(2), at(-2)]) == [0, 2, 1, 3]
-  expect nearest_first([at(0)], [at(-2), at(2), at(0), at(-2)]) == [2, 0, 3, 1]
+  expect nearest_first([shot(0)], [shot(2), shot(-2), shot(2), shot(-2)]) == [0, 2, 1, 3]
+  expect nearest_first([shot(0)], [shot(-2), shot(2), shot(0), shot(-2)]) == [2, 0, 3, 1]
 }
 
 test "the order is the model's" (earlier: List<SmallExposure>, steps: List<SmallExposure>) {
@@ -36,14 +34,14 @@ fn times(route: Route) -> List<(Int, Int, Int)> {
 }
 
 test "each wait is for the move from the stop before" {
-  route = Route([at(0)], [at(18), at(4), at(4)], Constraints { readout: 500, slew: 3 })
+  route = Route([shot(0)], [shot(18), shot(4), shot(4)], Constraints { readout: 500, slew: 3 })
   expect times(route) == [(1, 1334, 11_334), (2, 500, 21_834), (0, 4667, 36_501)]
   expect route.end == 36_501
 }
 
 // In this order it takes 48 s, and nearest first it takes 50 s.
 fn detour(night: Int?) -> Route {
-  Route([at(0)], [at(-2), at(1), at(3), at(4)], Constraints { night, slew: 1 })
+  Route([shot(0)], [shot(-2), shot(1), shot(3), shot(4)], Constraints { night, slew: 1 })
 }
 
 test "the plan's order is kept if nearest first would run past the night" {

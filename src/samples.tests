@@ -1,10 +1,30 @@
 // Shorthand for the tests, and small generated worlds in which things often overlap.
 import ./coverage { Budget }
 import ./line { Line }
-import ./sky { Camera, Exposure, Rect, Survey }
+import ./sky { Camera, Exposure, Rect, Survey, max_coordinate, max_seconds }
 
 pub fn rect(x: Int, y: Int, width: Int, height: Int) -> Rect {
   Rect { left: x, bottom: y, right: x + width, top: y + height }
+}
+
+pub fn shot(dx: Int, dy: Int = 0, duration: Int = 10_000) -> Exposure {
+  Exposure { dx, dy, duration }
+}
+
+// One sensor, 2 pixels wide, and a target that's 4 wide.
+pub fn short_row(depth: Int) -> Survey {
+  camera = Camera { sensors: [rect(0, 0, 2, 1)], defects: [] }
+  Survey { camera, target: rect(0, 0, 4, 1), depth }
+}
+
+// The largest sensor, which just covers the largest target, at the greatest depth.
+pub fn largest_survey() -> Survey {
+  whole = rect(-max_coordinate, -max_coordinate, 2 * max_coordinate, 2 * max_coordinate)
+  Survey {
+    camera: Camera { sensors: [whole], defects: [] },
+    target: whole,
+    depth: max_seconds * 1000,
+  }
 }
 
 pub fn read_at<T: Copy>(line: Line<T>, position: Int) -> T {

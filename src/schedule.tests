@@ -1,21 +1,13 @@
-import ./samples { rect }
-import ./sky { Camera }
+import ./samples { short_row, shot }
 
-// One sensor, 2 pixels wide, and a target that's 4 wide and 5 deep.
+// Plans exposures of 3 ms at these shifts, for a row that has to be 5 ms deep.
 fn schedule_for(
   shifts: [Int],
   limit: Size?,
   constraints: Constraints = Constraints {},
 ) -> Schedule {
-  camera = Camera { sensors: [rect(0, 0, 2, 1)], defects: [] }
-  var coverage = Coverage(Survey { camera, target: rect(0, 0, 4, 1), depth: 5 }, [])
-  make(
-    edit coverage,
-    Areas(coverage),
-    shifts.map(dx => Exposure { dx, dy: 0, duration: 3 }),
-    constraints,
-    limit,
-  )
+  var coverage = Coverage(short_row(5), [])
+  make(edit coverage, Areas(coverage), shifts.map(dx => shot(dx, duration: 3)), constraints, limit)
 }
 
 test "each step leaves what the next one starts from, and takes its whole time" {
