@@ -7,7 +7,7 @@ that remain.
 ## Running it
 
     stet build -o tmp/mosaic
-    tmp/mosaic examples/camera.txt examples/night.txt --max-shifts 1 --patches 3
+    tmp/mosaic examples/camera.txt examples/field.txt --max-shifts 1 --patches 3
 
 ```text
 Camera: 4 sensors, 3,998,848 live pixels
@@ -105,7 +105,7 @@ If the input has `night`, `readout`, `slew` or `goal`, the plan has three more c
 the time from the plan's start to the end of that exposure, and `deep` is the share of the target
 that has then reached the depth. The heading counts only the time of the exposures.
 
-    tmp/mosaic examples/camera.txt examples/night.txt examples/hours.txt
+    tmp/mosaic examples/camera.txt examples/field.txt examples/hours.txt
 
 ```text
 Plan (2 further shifts, 600 s)

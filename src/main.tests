@@ -4,7 +4,7 @@ import server/scenarios { CommandResult, run_command, start_command }
 import ./cases
 import ./constraints { Constraints }
 import ./faults { Fault }
-import ./nights { Night, SmallConstraints }
+import ./trials { SmallConstraints, Trial }
 import ./writer { Script }
 
 // A gap at x = 4, and a dead column at x = 7.
@@ -14,7 +14,7 @@ const camera = """
   column B 2
   """
 
-const night = """
+const field = """
   target 0 0 9 2
   depth 60
   taken 0 0 60
@@ -22,7 +22,7 @@ const night = """
   """
 
 fn with_tool(scene: fn()) {
-  scenarios.run(main, autostart: false, files: [("camera", camera), ("night", night)], scene)
+  scenarios.run(main, autostart: false, files: [("camera", camera), ("field", field)], scene)
 }
 
 const coverage_so_far = """
@@ -84,7 +84,7 @@ test "a plan is printed with the coverage that it gives" with scenarios {
     """
 
   with_tool(() => {
-    expect run_command("camera night -", input: candidates)
+    expect run_command("camera field -", input: candidates)
       == CommandResult { stdout: "{coverage_so_far}\n{rest}" }
   })
 }
@@ -102,9 +102,9 @@ test "a route that keeps the plan's order leaves the rest of the report as it wa
 test "the input may come from files, from standard input or from both" with scenarios {
   with_tool(() => {
     expected = CommandResult { stdout: "{coverage_so_far}\n{empty_plan}" }
-    expect run_command("camera night") == expected
-    expect run_command("camera -", input: night) == expected
-    expect run_command("", input: "\u{feff}{camera}\n{night}".replace("\n", "\r\n")) == expected
+    expect run_command("camera field") == expected
+    expect run_command("camera -", input: field) == expected
+    expect run_command("", input: "\u{feff}{camera}\n{field}".replace("\n", "\r\n")) == expected
   })
 }
 
@@ -139,20 +139,20 @@ test "byte-order marks are skipped at the start of any line" with scenarios {
 
 test "a plan says when it was cut short" with scenarios {
   with_tool(() => {
-    printed = run_command("camera night - -n 1", input: candidates).stdout
+    printed = run_command("camera field - -n 1", input: candidates).stdout
     expect printed.contains("120      38\n  The plan stops at the limit of 1 shift.\n")
-    expect run_command("camera night --max-shifts=-1").exit_code == 2
+    expect run_command("camera field --max-shifts=-1").exit_code == 2
   })
 }
 
 test "patches that aren't shown are counted" with scenarios {
   with_tool(() => {
-    expect run_command("camera night -p 1").stdout.ends_with(
+    expect run_command("camera field -p 1").stdout.ends_with(
       "4  0      1       2     20.5         79\n  1 not shown. To list them all, add --patches 2.\n"
     )
-    expect run_command("camera night -p 0").stdout
+    expect run_command("camera field -p 0").stdout
       .ends_with("(2 rectangles, 4 pixels)\n  2 not shown. To list them all, add --patches 2.\n")
-    expect not run_command("camera night -p 2").stdout.contains("not shown")
+    expect not run_command("camera field -p 2").stdout.contains("not shown")
   })
 }
 
@@ -184,8 +184,8 @@ test "the help lists the route" with scenarios {
 
 test "a mistake is refused with its file and line" with scenarios {
   with_tool(() => {
-    expect run_command("camera night night")
-      == CommandResult { exit_code: 1, stderr: "mosaic: night:1: there's already a target\n" }
+    expect run_command("camera field field")
+      == CommandResult { exit_code: 1, stderr: "mosaic: field:1: there's already a target\n" }
     expect run_command("camera -", input: "\n# x\ncolumn C 1")
       == CommandResult { exit_code: 1, stderr: "mosaic: -:3: no earlier line has a sensor C\n" }
     expect run_command("camera") == CommandResult {
@@ -233,7 +233,7 @@ test "sensors may touch, but one that shares a pixel with another is refused" wi
 
 test "a log whose lines end in CR isn't dropped as one comment" with scenarios {
   with_tool(() => {
-    expect run_command("camera night -", input: "# Last night\rtaken 2 0 60\r") == CommandResult {
+    expect run_command("camera field -", input: "# Last night\rtaken 2 0 60\r") == CommandResult {
       exit_code: 1,
       stderr: "mosaic: -:1: there's a line break here that isn't LF or CR LF\n",
     }
@@ -260,7 +260,7 @@ test "a byte-order mark elsewhere in a line is part of its word" with scenarios 
     outcome = run_command("joined.txt")
     expect outcome.exit_code == 1 and outcome.stdout == ""
     expect outcome.stderr.starts_with("mosaic: joined.txt:5: ")
-    expect run_command("camera night -", input: " \u{feff}taken 0 0 1").exit_code == 1
+    expect run_command("camera field -", input: " \u{feff}taken 0 0 1").exit_code == 1
   })
 }
 
@@ -277,7 +277,7 @@ test "a missing file or an unknown option exits with 2" with scenarios {
 
 test "a file that can't be read gives no report, even if the others are enough" with scenarios {
   with_tool(() => {
-    outcome = run_command(each("camera night x", "x camera night", "camera . night"))
+    outcome = run_command(each("camera field x", "x camera field", "camera . field"))
     expect outcome.exit_code == 2 and outcome.stdout == ""
   })
 }
@@ -295,7 +295,7 @@ test "a missing file is named, even after one that would give a plan" with scena
 
 test "a reader that goes away ends the command with 141" with scenarios {
   with_tool(() => {
-    process = start_command("camera night")
+    process = start_command("camera field")
     process.close_output()
     expect process.wait_for_exit(1m) == 141
   })
@@ -303,14 +303,14 @@ test "a reader that goes away ends the command with 141" with scenarios {
 
 // Drawn inputs
 
-test "the whole report is the model's" (drawn: Night) with scenarios {
+test "the whole report is the model's" (drawn: Trial) with scenarios {
   with_tool(() => {
     expect run_command(drawn.options(), input: drawn.input())
       == CommandResult { stdout: drawn.report() }
   })
 }
 
-test "a report under constraints is the model's" (drawn: Night, small: SmallConstraints)
+test "a report under constraints is the model's" (drawn: Trial, small: SmallConstraints)
     with scenarios {
   constraints = drawn.constraints(small)
   with_tool(() => {
@@ -319,7 +319,7 @@ test "a report under constraints is the model's" (drawn: Night, small: SmallCons
   })
 }
 
-test "a report with a route is the model's" (drawn: Night, small: SmallConstraints) with scenarios {
+test "a report with a route is the model's" (drawn: Trial, small: SmallConstraints) with scenarios {
   with_tool(() => {
     for constraints in [Constraints {}, drawn.constraints(small)] {
       expect run_command("{drawn.options()} --route", input: drawn.input(constraints))

@@ -1,4 +1,4 @@
-// Generated runs of the whole command, which are small enough for the pixel model.
+// A trial is a generated run of the whole command, which is small enough for the pixel model.
 import ./constraints { Constraints, max_slew }
 import ./model_report { Scale }
 import ./samples { Brief, Near, Side, SmallExposure, SmallRect, rect, small_exposures }
@@ -28,7 +28,7 @@ pub table Unit | millis: Int {
 pub type Few<T> = List<T> where it.size <= 5
 pub type Count = Int where 0 <= it <= 8
 
-pub data Night {
+pub data Trial {
   sensors: [Sensor; 3],
   sensor_count: Brief,
   defects: Few<Defect>,
@@ -45,7 +45,7 @@ pub data Night {
 pub type Length = Int where 1 <= it <= 12
 pub type Nudge = Int where -1 <= it <= 1
 
-// Constraints of about the size of a night's own numbers, so that they often decide something. The
+// Constraints of about the size of a trial's own numbers, so that they often decide something. The
 // night and the readout are in its units of time, the slew is the number of its pixels in two of
 // those, and the goal is a number of its pixels. `nudge` moves the night and the goal by their
 // least step, so that they may just be met or just be missed.
@@ -57,7 +57,7 @@ pub data SmallConstraints {
   goal: Length?,
 }
 
-pub fn Night.constraints(self, small: SmallConstraints) -> Constraints {
+pub fn Trial.constraints(self, small: SmallConstraints) -> Constraints {
   area = @target.width * @target.height
   Constraints {
     night: small.night.map(
@@ -69,13 +69,13 @@ pub fn Night.constraints(self, small: SmallConstraints) -> Constraints {
   }
 }
 
-fn Night.scale(self) -> Scale {
+fn Trial.scale(self) -> Scale {
   Scale { wide: @zoom.wide, tall: @zoom.tall, millis: @unit.millis }
 }
 
-fn Night.candidates(self) -> List<SmallExposure> { @offered.filter_map(shot => shot) }
+fn Trial.candidates(self) -> List<SmallExposure> { @offered.filter_map(shot => shot) }
 
-fn Night.sensor_rects(self) -> List<Rect> {
+fn Trial.sensor_rects(self) -> List<Rect> {
   var rects = List<Rect>(), x = -3
   for sensor in @sensors[..@sensor_count] {
     rects.push(rect(x + sensor.gap, sensor.y, sensor.width, sensor.height))
@@ -86,7 +86,7 @@ fn Night.sensor_rects(self) -> List<Rect> {
 }
 
 // The index of a defect's sensor, and where it is from that sensor's corner.
-fn Night.place(self, defect: Defect) -> (Int, Rect) {
+fn Trial.place(self, defect: Defect) -> (Int, Rect) {
   index = Int(defect.sensor) % @sensor_count
   sensor = @sensors[index]
   x = Int(defect.x) % sensor.width
@@ -97,7 +97,7 @@ fn Night.place(self, defect: Defect) -> (Int, Rect) {
   (index, rect(x, y, width, 1 + Int(defect.height) % (sensor.height - y)))
 }
 
-pub fn Night.report(
+pub fn Trial.report(
   self,
   constraints: Constraints = Constraints {},
   has_route: Bool = false,
@@ -125,14 +125,14 @@ pub fn Night.report(
   )
 }
 
-pub fn Night.options(self) -> Text {
+pub fn Trial.options(self) -> Text {
   var text = ""
   if @limit is some(limit) { text.add(" --max-shifts {limit}") }
   if @most_patches is some(most) { text.add(" --patches {most}") }
   text
 }
 
-pub fn Night.input(self, constraints: Constraints = Constraints {}) -> Text {
+pub fn Trial.input(self, constraints: Constraints = Constraints {}) -> Text {
   var text = "target {@rect_words(@target.rect())}\ndepth {@scale().seconds(@depth)}\n"
   for index, sensor in @sensor_rects() { text.add("sensor S{index} {@rect_words(sensor)}\n") }
   for defect in @defects {
@@ -152,11 +152,11 @@ pub fn Night.input(self, constraints: Constraints = Constraints {}) -> Text {
   text
 }
 
-fn Night.rect_words(self, area: Rect) -> Text {
+fn Trial.rect_words(self, area: Rect) -> Text {
   size = "{(area.right - area.left) * @zoom.wide} {(area.top - area.bottom) * @zoom.tall}"
   "{area.left * @zoom.wide} {area.bottom * @zoom.tall} {size}"
 }
 
-fn Night.exposure_words(self, shot: SmallExposure) -> Text {
+fn Trial.exposure_words(self, shot: SmallExposure) -> Text {
   "{shot.dx * @zoom.wide} {shot.dy * @zoom.tall} {@scale().seconds(shot.duration)}"
 }
