@@ -1,4 +1,4 @@
-# What the scripts for long logs and wide fields share.
+# What the scripts for large inputs share.
 
 failed=0
 

@@ -2,21 +2,14 @@
 # Runs an input with very many lines of each kind, and some with long plans. Each takes a second at
 # most, and would pass its limit if every line or step caused a sweep over all the earlier ones.
 set -eu
-
-failed=0
+. "$(dirname "$0")/common"
 
 # Takes a case's name, a line that its report must have, the awk code that writes its input, and any
 # option.
 check() {
   awk "BEGIN { $3 }" > input
-  # The limit is on processor time, so a busy machine doesn't reach it.
-  if ! (ulimit -t 10; "$PROGRAM" input ${4-} > out); then
-    echo "$1: failed, or ran out of processor time" >&2
-    failed=1
-  elif ! tr -s ' ' < out | grep -qxF -- "$2"; then
-    echo "$1: the report has no line '$2'" >&2
-    failed=1
-  fi
+  run "$1" 4000 10 ${4-}
+  has_line "$2"
 }
 
 # All 2,500 exposures share a square of 10,000 pixels by 10,000.

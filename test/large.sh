@@ -2,27 +2,27 @@
 # Plans for a camera of 60 sensors and 500 million pixels, which is too large for the pixel model,
 # and checks sums that can be worked out without a sweep.
 set -eu
+. "$(dirname "$0")/common"
 
-# Each sensor has 3 dead columns and a dead row that crosses them. The target holds every shifted
-# copy of the camera, so no live pixel's time falls outside it.
-awk 'BEGIN {
-  for (i = 0; i < 60; i++) {
-    print "sensor S" i, i % 10 * 2250, int(i / 10) * 4250, 2048, 4096
-    for (k = 0; k < 3; k++) print "column S" i, k * 680 + i * 37 % 680
-    print "dead S" i, 0, i * 61, 2048, 1
-  }
+# The awk function that both checks below use.
+check='
+  function check(what, found, expected) {
+    if (found != expected) { printf "%s: %.0f, not %.0f\n", what, found, expected; failed = 1 }
+  }'
+
+# Each sensor also has a dead row that crosses its dead columns. The target holds every shifted copy
+# of the camera, so no live pixel's time falls outside it.
+{ camera; awk 'BEGIN {
+  for (i = 0; i < 60; i++) print "dead S" i, 0, i * 61, 2048, 1
   print "target -500 -500 24000 27000"
   print "depth 540"
   for (i = 0; i < 5; i++) print "taken", i * 83 - 160, i * 227 % 400 - 200, 90
   for (i = 0; i < 400; i++) print "candidate", i % 20 * 49 - 480, int(i / 20) * 47 - 450, 90
-}' > input
+}'; } > input
 
 "$PROGRAM" input --max-shifts 8 --patches 100000000 > out
 
-tr -d , < out | awk '
-  function check(what, found, expected) {
-    if (found != expected) { printf "%s: %.0f, not %.0f\n", what, found, expected; failed = 1 }
-  }
+tr -d , < out | awk "$check"'
   /^[A-Z]/ { section = $1 == "Coverage" ? $2 : $1 }
   $1 !~ /^-?[0-9]+$/ { next }
   section == "so" || section == "after" {
@@ -49,10 +49,7 @@ tr -d , < out | awk '
 # milliseconds, starting at the last one taken. The last step's share has to agree with the areas.
 printf 'night 1000\nreadout 8\nslew 30\ngoal 99.5\n' | "$PROGRAM" input - > out
 
-tr -d ,% < out | awk -v x=172 -v y=-92 '
-  function check(what, found, expected) {
-    if (found != expected) { printf "%s: %.0f, not %.0f\n", what, found, expected; failed = 1 }
-  }
+tr -d ,% < out | awk -v x=172 -v y=-92 "$check"'
   function max(a, b) { return a > b ? a : b }
   function millis(seconds) { return int(seconds * 1000 + 0.5) }
   /^[A-Z]/ { section = $1 == "Coverage" ? $2 : $1 }
