@@ -46,10 +46,10 @@ spec fn Draft.allows(self, words: [Str]) -> Bool {
     ["target", x, y, width, height] => @target is none and is_rect(x, y, width, height)
     ["depth", seconds] => @depth is none and is_time(seconds)
     ["taken" | "candidate", dx, dy, seconds] => is_shift(dx) and is_shift(dy) and is_time(seconds)
-    ["night", seconds] => @night is none and is_time(seconds)
-    ["readout", seconds] => @readout is none and is_time(seconds)
-    ["slew", pixels] => @slew is none and is_slew(pixels)
-    ["goal", percent] => @goal is none and is_goal(percent)
+    ["night", seconds] => @constraints.night is none and is_time(seconds)
+    ["readout", seconds] => @constraints.readout is none and is_time(seconds)
+    ["slew", pixels] => @constraints.slew is none and is_slew(pixels)
+    ["goal", percent] => @constraints.goal is none and is_goal(percent)
     else => false
   }
 }
@@ -63,10 +63,10 @@ spec fn Draft.records(self, before: Draft, words: [Str]) -> Bool {
     and (keyword == "depth" or @depth == before.depth)
     and (keyword == "taken" or @taken == before.taken)
     and (keyword == "candidate" or @candidates == before.candidates)
-    and (keyword == "night" or @night == before.night)
-    and (keyword == "readout" or @readout == before.readout)
-    and (keyword == "slew" or @slew == before.slew)
-    and (keyword == "goal" or @goal == before.goal)
+    and (keyword == "night" or @constraints.night == before.constraints.night)
+    and (keyword == "readout" or @constraints.readout == before.constraints.readout)
+    and (keyword == "slew" or @constraints.slew == before.constraints.slew)
+    and (keyword == "goal" or @constraints.goal == before.constraints.goal)
     and match words {
       [] => true
       ["sensor", name, x, y, width, height] => {
@@ -100,10 +100,11 @@ spec fn Draft.records(self, before: Draft, words: [Str]) -> Bool {
         added(before.candidates, @candidates) is some(exposure)
           and spells_exposure(dx, dy, seconds, exposure)
       }
-      ["night", seconds] => @night is some(night) and millis_in(seconds) == night
-      ["readout", seconds] => @readout is some(readout) and millis_in(seconds) == readout
-      ["slew", pixels] => @slew is some(slew) and parsed_int(pixels) == slew
-      ["goal", percent] => @goal is some(goal) and hundredths_in(percent) == goal
+      ["night", seconds] => @constraints.night is some(night) and millis_in(seconds) == night
+      ["readout", seconds] =>
+        @constraints.readout is some(readout) and millis_in(seconds) == readout
+      ["slew", pixels] => @constraints.slew is some(slew) and parsed_int(pixels) == slew
+      ["goal", percent] => @constraints.goal is some(goal) and hundredths_in(percent) == goal
       else => false
     }
 }

@@ -40,10 +40,7 @@ pub type Draft {
   depth: Millis? = none,
   taken: List<Exposure> = [],
   candidates: List<Exposure> = [],
-  night: Millis? = none,
-  readout: Millis? = none,
-  slew: Slew? = none,
-  goal: Goal? = none,
+  constraints: Constraints = Constraints {},
 }
   // No pixel is on two sensors, and each defect is on one sensor. So it can't kill another's
   // pixels.
@@ -58,10 +55,7 @@ pub fn Draft.new() -> Draft {
   claim result.sensors.is_empty() and result.defects.is_empty()
   claim result.target is none and result.depth is none
   claim result.taken.is_empty() and result.candidates.is_empty()
-  claim result.night is none
-    and result.readout is none
-    and result.slew is none
-    and result.goal is none
+  claim result.constraints.is_empty()
 
   Draft {}
 }
@@ -78,7 +72,14 @@ pub fn Draft.add_line(edit self, line: [u8]) {
     unmarked.cut('#').0.utf8() is some(text) and @records(old self, text.words().list())
   }
 
-  @add_unmarked(skip_marks(line))
+  rest = skip_marks(line)
+  if has_line_break(rest.trim()) {
+    fail Mistake { message: "there's a line break here that isn't LF or CR LF" }
+  }
+
+  (content, _) = rest.cut('#')
+  text = content.utf8() else fail Mistake { message: "the line isn't UTF-8" }
+  @add_words(text.words().list())
 }
 
 fn skip_marks(line: [u8]) -> [u8] {
@@ -90,22 +91,10 @@ fn skip_marks(line: [u8]) -> [u8] {
   rest
 }
 
-fn Draft.add_unmarked(edit self, line: [u8]) {
-  claim succeeds
-    == (is_one_line(line)
-      and line.cut('#').0.utf8() is some(text)
-      and (old self).allows(text.words().list()))
-  claim if succeeds {
-    line.cut('#').0.utf8() is some(text) and @records(old self, text.words().list())
-  }
+fn Draft.add_words(edit self, words: [Str]) {
+  claim succeeds == (old self).allows(words)
+  claim if succeeds { @records(old self, words) }
 
-  if has_line_break(line.trim()) {
-    fail Mistake { message: "there's a line break here that isn't LF or CR LF" }
-  }
-
-  (content, _) = line.cut('#')
-  text = content.utf8() else fail Mistake { message: "the line isn't UTF-8" }
-  words = text.words().list()
   first = words.first() else return
   keyword = Keyword.from_name(first) else {
     known = Keyword.all.map(each => each.name).join(", ")
@@ -118,32 +107,15 @@ fn Draft.add_unmarked(edit self, line: [u8]) {
       @add_defect(name, read_offset(x), read_offset(y), read_size(width), read_size(height))
     }
     (:column, [name, x]) => @add_defect(name, read_offset(x), 0, 1, @sensor(name).height())
-    (:target, [x, y, width, height]) => {
-      if @target is not none { fail repeated(keyword) }
-      @target = read_rect(x, y, width, height)
-    }
-    (:depth, [seconds]) => {
-      if @depth is not none { fail repeated(keyword) }
-      @depth = read_time(seconds)
-    }
+    (:target, [x, y, width, height]) =>
+      set_once(edit @target, keyword, () => read_rect(x, y, width, height))
+    (:depth, [seconds]) => set_once(edit @depth, keyword, () => read_time(seconds))
     (:taken, [dx, dy, seconds]) => @taken.push(read_exposure(dx, dy, seconds))
     (:candidate, [dx, dy, seconds]) => @candidates.push(read_exposure(dx, dy, seconds))
-    (:night, [seconds]) => {
-      if @night is not none { fail repeated(keyword) }
-      @night = read_time(seconds)
-    }
-    (:readout, [seconds]) => {
-      if @readout is not none { fail repeated(keyword) }
-      @readout = read_time(seconds)
-    }
-    (:slew, [pixels]) => {
-      if @slew is not none { fail repeated(keyword) }
-      @slew = read_slew(pixels)
-    }
-    (:goal, [percent]) => {
-      if @goal is not none { fail repeated(keyword) }
-      @goal = read_goal(percent)
-    }
+    (:night, [seconds]) => set_once(edit @constraints.night, keyword, () => read_time(seconds))
+    (:readout, [seconds]) => set_once(edit @constraints.readout, keyword, () => read_time(seconds))
+    (:slew, [pixels]) => set_once(edit @constraints.slew, keyword, () => read_slew(pixels))
+    (:goal, [percent]) => set_once(edit @constraints.goal, keyword, () => read_goal(percent))
     else => fail Mistake { message: "expected `{keyword.name} {keyword.operands}`" }
   }
 }
@@ -158,10 +130,7 @@ pub fn Draft.finish(take self) -> Input {
       and result.survey.depth == (old self).depth
       and result.taken == (old self).taken
       and result.candidates == (old self).candidates
-      and result.constraints.night == (old self).night
-      and result.constraints.readout == (old self).readout
-      and result.constraints.slew == (old self).slew
-      and result.constraints.goal == (old self).goal
+      and result.constraints == (old self).constraints
   }
 
   if @sensors.is_empty() { fail missing(:sensor) }
@@ -172,7 +141,7 @@ pub fn Draft.finish(take self) -> Input {
     survey: Survey { camera, target, depth },
     taken: @taken,
     candidates: @candidates,
-    constraints: Constraints { night: @night, readout: @readout, slew: @slew, goal: @goal },
+    constraints: @constraints,
   }
 }
 
@@ -185,7 +154,11 @@ fn missing(keyword: Keyword) -> Mistake {
   Mistake { message: "the input needs a line `{keyword.name} {keyword.operands}`" }
 }
 
-fn repeated(keyword: Keyword) -> Mistake { Mistake { message: "there's already a {keyword.name}" } }
+// For a line that may come only once. A repeat is refused as that, before its operands are read.
+fn set_once<T>(edit setting: T?, keyword: Keyword, read_operands: fn() -> T fails Mistake) {
+  if setting is not none { fail Mistake { message: "there's already a {keyword.name}" } }
+  setting = read_operands()
+}
 
 fn Draft.add_sensor(edit self, name: Str, sensor: Rect) {
   if @sensors.has(name) { fail Mistake { message: "there's already a sensor {name}" } }

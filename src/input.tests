@@ -74,6 +74,13 @@ test "a missing or repeated line is refused" {
   expect complaint("{keyword} 1\n{keyword} 1") == "there's already a {keyword}"
 }
 
+test "a repeated line is refused for its shape first, then as a repeat, and only then for its value" {
+  keyword = each("depth", "night", "readout", "slew", "goal")
+  expect complaint("{keyword} 1\n{keyword} 1 1").starts_with("expected `{keyword} ")
+  expect complaint("{keyword} 1\n{keyword} x") == "there's already a {keyword}"
+  expect complaint("target 0 0 1 1\ntarget 0 0 1 x") == "there's already a target"
+}
+
 test "a line of the wrong shape is refused" {
   expect complaint("chip A")
     == "`chip` isn't one of sensor, dead, column, target, depth, taken, candidate, night, readout, slew, goal"
