@@ -12,6 +12,10 @@ pub type Totals = Line<Line<Int>>
 // decide only the time and the memory.
 pub data Budget { tile_runs: Size = 1 << 18, kept_runs: Size = 1 << 25 }
 
+// Cutting a tile up means adding up all its exposures again. A new tile may already be as large as
+// `tile_runs`, so it's allowed this many times that, or it could be cut up at every step.
+const tile_growth = 2
+
 pub type Tile { pub readonly bounds: Rect, kept: Frozen<Totals>? = none, runs: Int = 0 }
 
 // Each pixel in `bounds` has the durations of just those exposures that put a live pixel on it.
@@ -91,7 +95,7 @@ pub fn Coverage.add(edit self, exposure: Exposure) {
 
     // A tile that has outgrown its size is cut up.
     @room += tile.runs
-    if tile.kept is some(totals) and tile.runs <= 2 * @tile_runs and @room > 0 {
+    if tile.kept is some(totals) and tile.runs <= tile_growth * @tile_runs and @room > 0 {
       laid.push(keep(exposed(totals.value, @mask, exposure, tile.bounds), tile.bounds, edit @room))
     } else {
       laid.append(lay(@survey, @mask, @exposures, tile.bounds, @tile_runs, edit @room))

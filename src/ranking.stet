@@ -1,8 +1,37 @@
 // Counts patches as they're found, and holds only the worst. A long log has too many to keep.
-import ./patches { Patch, Patches, Pixel, is_in_order, listings, one_if }
+import ./patches { Patch, Pixel, listings, one_if }
 import ./sky { Millis }
 
-// The first item of `worst` is the one that would be listed last.
+// The worst patches, in order. `count` and `area` are for the others too, which aren't kept.
+pub data Shortlist { worst: List<Patch>, others: ProofOnly<List<Patch>>, count: Size, area: Int }
+
+pub spec fn Shortlist.all(self) -> List<Patch> { @worst + @others }
+
+// It has the `most` worst patches in order, or all if there are fewer, and counts every one.
+pub spec fn Shortlist.is_ranked(self, most: Size, depth: Millis) -> Bool {
+  @count == @all().size
+    and @area == @all().sum(patch => patch.rect.area())
+    and @worst.size == min(most, @count)
+    and (every j in 0..@worst.size {
+      every i in 0..j { is_in_order(@worst[i], @worst[j], depth) }
+    })
+    and (every listed in @worst {
+      every other in @others { is_in_order(listed, other, depth) }
+    })
+}
+
+// The patches with the most shortfall come first. Among equals they go left to right, and then up.
+pub spec fn is_in_order(first: Patch, second: Patch, depth: Millis) -> Bool {
+  if first.shortfall(depth) != second.shortfall(depth) {
+    first.shortfall(depth) > second.shortfall(depth)
+  } else if first.rect.left != second.rect.left {
+    first.rect.left < second.rect.left
+  } else {
+    first.rect.bottom <= second.rect.bottom
+  }
+}
+
+// A shortlist in the making. The first item of `worst` is the one that would be listed last.
 pub type Ranking {
   pub readonly most: Size,
   pub readonly depth: Millis,
@@ -50,14 +79,14 @@ pub fn Ranking.add(edit self, patch: Patch) {
   }
 }
 
-pub fn Ranking.finish(take self) -> Patches {
+pub fn Ranking.finish(take self) -> Shortlist {
   claim result.is_ranked((old self).most, (old self).depth)
   claim every pixel: Pixel { listings(result.all(), pixel) == (old self).listings(pixel) }
 
   depth = @depth
   var worst = @worst.into_list()
   worst.sort_with((a, b) => comes_before(a, b, depth))
-  Patches { worst, others: @others, count: @count, area: @area }
+  Shortlist { worst, others: @others, count: @count, area: @area }
 }
 
 fn comes_before(first: Patch, second: Patch, depth: Millis) -> Bool {

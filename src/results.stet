@@ -2,7 +2,9 @@
 import ./areas { Areas }
 import ./coverage { Coverage }
 import ./input { Input }
-import ./patches { Patches }
+import ./patch_sweep
+import ./patches
+import ./ranking { Shortlist }
 import ./route { Route }
 import ./schedule { Schedule }
 import ./sky { Survey }
@@ -16,7 +18,7 @@ pub data Results {
   plan: Schedule,
   route: Route?,
   after: Areas?,
-  patches: Patches,
+  patches: Shortlist,
 }
 
 pub spec fn Results.describes(
@@ -57,6 +59,6 @@ pub fn Results.new(given: Input, limit: Size?, wants_route: Bool, most_patches: 
   }
 
   after: Areas? = if plan.rows.is_empty() { none } else { Areas(coverage) }
-  found = patches.thin_patches(coverage, most_patches)
+  found = patch_sweep.thin_patches(coverage, most_patches)
   Results { survey: given.survey, live_area, before, plan, route, after, patches: found }
 }

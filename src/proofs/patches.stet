@@ -193,3 +193,17 @@ proof fn shortfalls_add_up(patches: [Patch], survey: Survey, exposures: [Exposur
     }
   }
 }
+
+pub proof fn add_up(patches: [Patch], survey: Survey, exposures: [Exposure]) {
+  require lists_thin_pixels(patches, survey, exposures)
+  claim are_thin_patches(patches, survey, exposures)
+
+  prove every patch in patches {
+    patch.shortfall(survey.depth) == Survey { ..survey, target: patch.rect }.shortfall(exposures)
+  } by {
+    shortfall_is_its_pixels(patches, survey, exposures, patch)
+  }
+
+  areas_add_up(patches, survey, exposures)
+  shortfalls_add_up(patches, survey, exposures)
+}
