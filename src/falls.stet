@@ -11,8 +11,8 @@ import parallel
 import ./coverage { Coverage, Tile, Totals }
 import ./line { Line }
 import ./mask { Mask }
+import ./proofs/sums
 import ./sky { Exposure, Millis, Rect, Survey, max_seconds }
-import ./sums
 
 pub spec fn lack_at(survey: Survey, exposures: [Exposure], x: Int, y: Int) -> Int {
   max(survey.depth - survey.total_at(exposures, x, y), 0)

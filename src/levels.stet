@@ -3,8 +3,8 @@ part proofs/levels
 
 import ./coverage { Coverage, Totals, are_totals, bounds_of }
 import ./line { Line }
+import ./proofs/sums
 import ./sky { Exposure, Millis, Rect, Survey }
-import ./sums
 import ./tiles
 
 pub data Level { total: Int, area: Int }
@@ -80,7 +80,7 @@ fn areas_by_total(coverage: Coverage) -> Map<Int, Int> {
     }
   }
 
-  proof tiles_have_the_area(bounds_of(coverage.tiles), coverage.survey.target)
+  proof tiles.areas_add_up(bounds_of(coverage.tiles), coverage.survey.target)
   areas
 }
 
@@ -103,7 +103,7 @@ fn add_tile(edit areas: Map<Int, Int>, totals: Totals, bounds: Rect) {
       area_of(areas, total)
         == area_of(old areas, total) + count_before(totals, bounds, right, total)
     } by {
-      line.add_run(
+      sums.add_run(
         bounds.left,
         left,
         right,
@@ -142,7 +142,7 @@ fn add_strip(edit areas: Map<Int, Int>, strip: Line<Int>, width: Int, bottom: In
       count_in(strip, bottom, end, total)
         == count_in(strip, bottom, start, total) + (if value == total { end - start } else { 0 })
     } by {
-      line.add_run(
+      sums.add_run(
         bottom,
         start,
         end,

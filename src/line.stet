@@ -1,6 +1,7 @@
 // A value for each whole-numbered position on an axis, stored as runs of equal values. The work on
 // a line grows with the number of runs, and not with the number of pixels. A line of lines is a
 // picture of the plane: strips along x, each of which has runs along y.
+import ./proofs/sums
 
 // A run starts where the one before it ends, and doesn't include `end`.
 pub data Run<T> { end: Int, value: T }
@@ -153,7 +154,7 @@ pub fn sum_pairs<A, B>(
       value = term(under.value(lower), over.value(upper))
     }
 
-    proof add_run(
+    proof sums.add_run(
       from,
       start,
       end,
@@ -175,13 +176,4 @@ pub fn Line.sum(self, from: Int, to: Int, term: fn(T) -> i128) -> i128 {
   claim result == range_list(from, to).sum(position => term(@at(position)))
 
   sum_pairs(self, constant(false), 0, from, to, _ => false, (value, _) => term(value))
-}
-
-// A run of equal terms adds its value times its length to a sum.
-pub proof fn add_run(from: Int, start: Int, end: Int, value: Int, term: fn(Int) -> Int) {
-  require from <= start <= end, every position in start..end { term(position) == value }
-  claim range_list(from, end).sum(term) == range_list(from, start).sum(term) + value * (end - start)
-
-  range_list_join(from, start, end)
-  sum_bounds(range_list(start, end), term, value, value)
 }

@@ -6,8 +6,8 @@ part proofs/outlook
 import ./coverage { Coverage, bounds_of }
 import ./falls { deep_on, gain_at, gain_on, lack_at }
 import ./mask { Mask }
+import ./proofs/sums
 import ./sky { Exposure, Millis, Rect, Survey }
-import ./sums
 import ./tiles
 
 // `gains` has what each candidate would gain as the next exposure, in pixel-milliseconds.

@@ -1,7 +1,8 @@
 // Sweeps the target from left to right for its thin patches.
 import ./coverage { Coverage, Totals, bounds_of }
 import ./line { Line }
-import ./patches { Patch, Pixel, are_thin_patches, listings, one_if }
+import ./patches { Patch, Pixel, are_thin_patches, listings }
+import ./proofs/sums { one_if }
 import ./ranking { Ranking, Shortlist }
 import ./sky { Exposure, Rect, Survey }
 import ./tiles

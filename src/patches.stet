@@ -2,7 +2,7 @@
 // patch_sweep.stet finds them, and ranking.stet keeps the worst.
 part proofs/patches
 
-import ./line
+import ./proofs/sums { one_if }
 import ./sky { Exposure, Millis, Rect, Survey }
 
 // A rectangle whose pixels all have one total.
@@ -15,10 +15,6 @@ pub spec data Pixel { x: Int, y: Int, total: Int }
 
 pub spec fn Patch.lists(self, pixel: Pixel) -> Bool {
   @rect.has(pixel.x, pixel.y) and @total == pixel.total
-}
-
-pub spec fn one_if(condition: Bool) -> Int {
-  if condition { 1 } else { 0 }
 }
 
 pub spec fn listings(patches: [Patch], pixel: Pixel) -> Int {

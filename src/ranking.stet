@@ -1,5 +1,6 @@
 // Counts patches as they're found, and holds only the worst. A long log has too many to keep.
-import ./patches { Patch, Pixel, listings, one_if }
+import ./patches { Patch, Pixel, listings }
+import ./proofs/sums { one_if }
 import ./sky { Millis }
 
 // The worst patches, in order. `count` and `area` are for the others too, which aren't kept.

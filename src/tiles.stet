@@ -1,6 +1,9 @@
 // Cuts a part of the sky into tiles, each of which is small enough to add up at once. The sizes are
 // estimates, which decide only the time and the memory. The proofs need just that the tiles fit.
+part proofs/tiles
+
 import ./mask { Mask }
+import ./proofs/sums
 import ./sky { Exposure, Rect }
 
 // A band has the whole height of the window, and a block may have less.

@@ -18,32 +18,11 @@ proof fn tiles_have_every_total(survey: Survey, exposures: [Exposure], pieces: [
   claim pieces.sum(rect => count_within(survey, exposures, rect, total))
     == survey.area_with(exposures, total)
 
-  sums.by_tiles(pieces, survey.target, (x, y) => if survey.total_at(exposures, x, y) == total {
+  tiles.sums_add_up(pieces, survey.target, (x, y) => if survey.total_at(exposures, x, y) == total {
     1
   } else {
     0
   })
-}
-
-proof fn area_is_its_pixels(rect: Rect) {
-  claim sums.over(rect, (_, _) => 1) == rect.area()
-
-  line.add_run(
-    rect.left,
-    rect.left,
-    rect.right,
-    rect.height(),
-    x => sums.in_column(rect, (_, _) => 1, x),
-  )
-}
-
-proof fn tiles_have_the_area(pieces: [Rect], window: Rect) {
-  require tiles.is_tiling(pieces, window)
-  claim pieces.sum(rect => rect.area()) == window.area()
-
-  sums.by_tiles(pieces, window, (_, _) => 1)
-  area_is_its_pixels(window)
-  prove every rect in pieces { sums.over(rect, (_, _) => 1) == rect.area() }
 }
 
 spec fn are_counted(levels: [Level], survey: Survey, exposures: [Exposure]) -> Bool {
@@ -111,7 +90,7 @@ proof fn every_total_is_listed(
   claim lists(levels, survey.total_at(exposures, at_x, at_y))
 
   by_level_or_pixel(levels, survey, exposures, _ => 1)
-  area_is_its_pixels(survey.target)
+  sums.constant(survey.target, 1, (_, _) => 1)
   sums.add(
     survey.target,
     (x, y) => listed_weight(levels, _ => 1, survey.total_at(exposures, x, y)),

@@ -17,7 +17,7 @@ proof fn gain_by_tiles(pieces: [Rect], survey: Survey, exposures: [Exposure], ea
   claim pieces.sum(bounds => gain_on(bounds, survey, exposures, each))
     == survey.gain(exposures, each)
 
-  sums.by_tiles(pieces, survey.target, (x, y) => gain_at(survey, exposures, each, x, y))
+  tiles.sums_add_up(pieces, survey.target, (x, y) => gain_at(survey, exposures, each, x, y))
   shortfall_is_lacks(survey, exposures)
   shortfall_is_lacks(survey, exposures + [each])
   sums.add(
@@ -32,7 +32,7 @@ proof fn deep_by_tiles(pieces: [Rect], survey: Survey, exposures: [Exposure]) {
   require tiles.is_tiling(pieces, survey.target)
   claim pieces.sum(bounds => deep_on(bounds, survey, exposures)) == survey.deep_area(exposures)
 
-  sums.by_tiles(
+  tiles.sums_add_up(
     pieces,
     survey.target,
     (x, y) => if survey.total_at(exposures, x, y) >= survey.depth { 1 } else { 0 },

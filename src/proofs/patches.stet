@@ -75,9 +75,9 @@ proof fn add_span(
 
   claim range_list(from, to).sum(after) == range_list(from, to).sum(before) + value * (end - start)
 
-  line.add_run(from, from, start, 0, at => after(at) - before(at))
-  line.add_run(from, start, end, value, at => after(at) - before(at))
-  line.add_run(from, end, to, 0, at => after(at) - before(at))
+  sums.add_run(from, from, start, 0, at => after(at) - before(at))
+  sums.add_run(from, start, end, value, at => after(at) - before(at))
+  sums.add_run(from, end, to, 0, at => after(at) - before(at))
 }
 
 // Weights can be added up a patch at a time, or a pixel at a time.

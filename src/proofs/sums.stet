@@ -1,8 +1,12 @@
-// Facts about sums over pixels, which let a sum over the target be worked out a tile at a time.
-// Nothing here is run.
-import ./line
-import ./sky { Rect }
-import ./tiles
+// Facts that hold for any sum over pixels, or along one axis. Nothing here is run.
+//
+// Every lemma is in this folder. Each other file here is a part of the module that it's named for,
+// and applies these facts to that module's own things.
+import ../sky { Rect }
+
+pub spec fn one_if(condition: Bool) -> Int {
+  if condition { 1 } else { 0 }
+}
 
 pub spec fn over(rect: Rect, term: fn(Int, Int) -> Int) -> Int {
   range_list(rect.left, rect.right).sum(x => in_column(rect, term, x))
@@ -83,16 +87,10 @@ pub proof fn constant(rect: Rect, value: Int, term: fn(Int, Int) -> Int) {
   claim over(rect, term) == value * rect.area()
 
   prove every x in rect.left..rect.right { in_column(rect, term, x) == value * rect.height() } by {
-    line.add_run(rect.bottom, rect.bottom, rect.top, value, y => term(x, y))
+    add_run(rect.bottom, rect.bottom, rect.top, value, y => term(x, y))
   }
 
-  line.add_run(
-    rect.left,
-    rect.left,
-    rect.right,
-    value * rect.height(),
-    x => in_column(rect, term, x),
-  )
+  add_run(rect.left, rect.left, rect.right, value * rect.height(), x => in_column(rect, term, x))
 }
 
 // Terms that aren't negative add up to 0 just if they all are 0.
@@ -115,15 +113,6 @@ pub proof fn zero_only_if_all_are(rect: Rect, term: fn(Int, Int) -> Int) {
   zero_sum(rect.left, rect.right, x => in_column(rect, term, x))
 }
 
-proof fn zero_sum(from: Int, to: Int, term: fn(Int) -> Int) {
-  require every at in from..to { term(at) >= 0 }
-  claim range_list(from, to).sum(term) >= 0
-  claim (range_list(from, to).sum(term) == 0) == every at in from..to { term(at) == 0 }
-  decreases max(to - from, 0)
-
-  if from < to { zero_sum(from, to - 1, term) }
-}
-
 // Terms that aren't negative add up to at least any one of them.
 pub proof fn at_least(rect: Rect, term: fn(Int, Int) -> Int, at_x: Int, at_y: Int) {
   require rect.has(at_x, at_y),
@@ -137,64 +126,23 @@ pub proof fn at_least(rect: Rect, term: fn(Int, Int) -> Int, at_x: Int, at_y: In
   at_least_one(rect.left, rect.right, x => in_column(rect, term, x), at_x)
 }
 
-proof fn at_least_one(from: Int, to: Int, term: fn(Int) -> Int, chosen: Int) {
-  require from <= chosen < to, every at in from..to { term(at) >= 0 }
-  claim range_list(from, to).sum(term) >= term(chosen)
-  decreases to - from
-
-  if chosen < to - 1 { at_least_one(from, to - 1, term, chosen) }
-}
-
-pub proof fn by_tiles(pieces: [Rect], window: Rect, term: fn(Int, Int) -> Int) {
-  require tiles.is_tiling(pieces, window)
-  claim pieces.sum(tile => over(tile, term)) == over(window, term)
-
-  prove every tile in pieces { tile.is_within(window) } by {
-    prove tiles.count_at(pieces, tile.left, tile.bottom) >= 1
-    prove tiles.count_at(pieces, tile.right - 1, tile.top - 1) >= 1
-  }
-
-  by_counts(pieces, window, term)
-  same(window, term, (x, y) => tiles.count_at(pieces, x, y) * term(x, y))
-}
-
-proof fn by_counts(pieces: [Rect], window: Rect, term: fn(Int, Int) -> Int) {
-  require every tile in pieces { tile.is_within(window) }
-  claim pieces.sum(tile => over(tile, term))
-    == over(window, (x, y) => tiles.count_at(pieces, x, y) * term(x, y))
-
-  last = pieces.last() else {
-    zero(window, (x, y) => tiles.count_at(pieces, x, y) * term(x, y))
-    return
-  }
-
-  before = pieces[..pieces.size - 1]
-  by_counts(before, window, term)
-  only_within(window, last, term)
-  add(
-    window,
-    (x, y) => tiles.count_at(before, x, y) * term(x, y),
-    (x, y) => if last.has(x, y) { term(x, y) } else { 0 },
-    (x, y) => tiles.count_at(pieces, x, y) * term(x, y),
-  )
-}
-
-proof fn only_within(window: Rect, tile: Rect, term: fn(Int, Int) -> Int) {
-  require tile.is_within(window)
-  claim over(window, (x, y) => if tile.has(x, y) { term(x, y) } else { 0 }) == over(tile, term)
+// A term that counts only inside `inner` adds up to its sum over `inner`.
+pub proof fn only_within(window: Rect, inner: Rect, term: fn(Int, Int) -> Int) {
+  require inner.is_within(window)
+  claim over(window, (x, y) => if inner.has(x, y) { term(x, y) } else { 0 }) == over(inner, term)
 
   prove every at in window.left..window.right {
-    in_column(window, (x, y) => if tile.has(x, y) { term(x, y) } else { 0 }, at)
-      == if tile.left <= at < tile.right { in_column(tile, term, at) } else { 0 }
+    in_column(window, (x, y) => if inner.has(x, y) { term(x, y) } else { 0 }, at)
+      == if inner.left <= at < inner.right { in_column(inner, term, at) } else { 0 }
   } by {
-    if tile.left <= at < tile.right {
+    if inner.left <= at < inner.right {
       only_between(
         window.bottom,
         window.top,
-        tile.bottom,
-        tile.top,
+        inner.bottom,
+        inner.top,
         y => term(at, y),
-        y => if tile.has(at, y) { term(at, y) } else { 0 },
+        y => if inner.has(at, y) { term(at, y) } else { 0 },
       )
     }
   }
@@ -202,11 +150,39 @@ proof fn only_within(window: Rect, tile: Rect, term: fn(Int, Int) -> Int) {
   only_between(
     window.left,
     window.right,
-    tile.left,
-    tile.right,
-    at => in_column(tile, term, at),
-    at => in_column(window, (x, y) => if tile.has(x, y) { term(x, y) } else { 0 }, at),
+    inner.left,
+    inner.right,
+    at => in_column(inner, term, at),
+    at => in_column(window, (x, y) => if inner.has(x, y) { term(x, y) } else { 0 }, at),
   )
+}
+
+// The rest are about sums along one axis.
+
+// A run of equal terms adds its value times its length to a sum.
+pub proof fn add_run(from: Int, start: Int, end: Int, value: Int, term: fn(Int) -> Int) {
+  require from <= start <= end, every position in start..end { term(position) == value }
+  claim range_list(from, end).sum(term) == range_list(from, start).sum(term) + value * (end - start)
+
+  range_list_join(from, start, end)
+  sum_bounds(range_list(start, end), term, value, value)
+}
+
+proof fn zero_sum(from: Int, to: Int, term: fn(Int) -> Int) {
+  require every at in from..to { term(at) >= 0 }
+  claim range_list(from, to).sum(term) >= 0
+  claim (range_list(from, to).sum(term) == 0) == every at in from..to { term(at) == 0 }
+  decreases max(to - from, 0)
+
+  if from < to { zero_sum(from, to - 1, term) }
+}
+
+proof fn at_least_one(from: Int, to: Int, term: fn(Int) -> Int, chosen: Int) {
+  require from <= chosen < to, every at in from..to { term(at) >= 0 }
+  claim range_list(from, to).sum(term) >= term(chosen)
+  decreases to - from
+
+  if chosen < to - 1 { at_least_one(from, to - 1, term, chosen) }
 }
 
 // `padded` is `term` in `start..end`, and 0 elsewhere.
@@ -225,6 +201,6 @@ proof fn only_between(
 
   claim range_list(from, to).sum(padded) == range_list(start, end).sum(term)
 
-  line.add_run(from, end, to, 0, padded)
+  add_run(from, end, to, 0, padded)
   range_list_join(from, start, end)
 }
