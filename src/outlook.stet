@@ -97,6 +97,8 @@ pub fn Outlook.advance(edit self, coverage: Coverage, candidates: [Exposure], ne
   proof deep_by_tiles(pieces, survey, after)
   prove every i in 0..candidates.size { @gains[i] == survey.gain(after, candidates[i]) } by {
     gain_by_tiles(pieces, survey, before, candidates[i])
+
+    // The gain after `next` adds up in the same way.
     gain_by_tiles(pieces, survey, after, candidates[i])
   }
 }

@@ -218,6 +218,8 @@ pub fn plan(
   var ahead = Outlook(coverage, candidates, deep_area)
   loop {
     decreases coverage.survey.shortfall(coverage.exposures)
+
+    // The shortfall has fallen by just the gains of the steps so far.
     invariant coverage.survey.shortfall(coverage.exposures)
       == coverage.survey.shortfall(old coverage.exposures) - steps.sum(step => step.gain)
     invariant clock == time_used(steps)

@@ -132,12 +132,6 @@ proof fn weights_add_up(
   } by {
     weight_of_pixel(patches, survey, exposures, weight, x, y)
   }
-
-  sums.same(
-    target,
-    (x, y) => weight_at(patches, weight, x, y),
-    (x, y) => thin_weight(survey, exposures, weight, x, y),
-  )
 }
 
 proof fn areas_add_up(patches: [Patch], survey: Survey, exposures: [Exposure]) {

@@ -65,8 +65,6 @@ pub proof fn same(rect: Rect, one: fn(Int, Int) -> Int, other: fn(Int, Int) -> I
   }
 
   claim over(rect, one) == over(rect, other)
-
-  scale(rect, 1, one, other)
 }
 
 pub proof fn zero(rect: Rect, term: fn(Int, Int) -> Int) {
