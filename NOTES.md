@@ -11,7 +11,8 @@
 4. The plan stops at the right step, and the ending that I'm given is true. In its own order, it has
    no exposure that removes no shortfall, and none after my goal is met. It never stops short of my
    goal and my limit while a candidate that fits would still help, and it ends even if I give no
-   limit. It says that my goal is met, or that the whole target reaches the depth, only if that's so.
+   limit. It says that my goal is met only if it is, and that the whole target reaches the depth
+   only if every pixel does.
 5. My plan, with all its waits, never runs past my night. Nor does my route.
 6. My route has each step of my plan exactly once, and nothing else. Each of its waits and clocks is
    right for the order shown.

@@ -1,13 +1,53 @@
 # Telescope Mosaic Depth Planner
 
-Adds up exposure over shifted copies of a gapped camera layout, and chooses further shifts that fill
-the thinly covered sky. It prints the area at each total exposure, the plan, and the thin patches
-that remain.
+This command tells an astronomer where to point the telescope next, so that all of a piece of sky
+gets enough exposure.
 
-## Running it
+An observatory's camera is a mosaic of sensors with gaps and dead pixels, so each exposure misses
+some of the sky. Shifting the telescope between exposures fills those places in. You describe the
+camera, the sky to cover, the exposures that you've taken and those that you could take. The command
+prints how much of the sky has had each total exposure, a plan of further shifts, and the patches
+that would still be short of exposure after it.
+
+## A first run
+
+The file examples/camera.txt describes a camera, in pixels:
+
+```text
+# Four sensors, with gaps of 40 pixels between them.
+sensor A    0    0 1000 1000
+sensor B 1040    0 1000 1000
+sensor C    0 1040 1000 1000
+sensor D 1040 1040 1000 1000
+
+column B 517
+dead   B 510 200 20 8  # This blemish overlaps the dead column.
+```
+
+The file examples/field.txt gives the *target*, which is the sky to cover, and the *depth*, which is
+the seconds of exposure that each of its pixels should get. It then lists two exposures that were
+taken, and four *candidates* that the plan may choose from. Each has a shift in x and y, and a time.
+
+```text
+target 100 100 1800 1800
+depth 600
+
+taken  0  0 300
+taken 25 25 300
+
+candidate -60  -60 300
+candidate  60  -60 300
+candidate  90   90 300
+candidate   0   70 300
+```
+
+From the project's top folder, build the program, and ask it for one more shift and the three worst
+patches:
 
     stet build -o tmp/mosaic
     tmp/mosaic examples/camera.txt examples/field.txt --max-shifts 1 --patches 3
+
+This is the whole report:
 
 ```text
 Camera: 4 sensors, 3,998,848 live pixels
@@ -44,15 +84,18 @@ Remaining thin patches (19 rectangles, 59,100 pixels)
 ```
 
 A pixel is *thin* if its total is below the depth, and the *shortfall* is the time that all the thin
-pixels lack. A step's `removes` and `leaves` are shortfalls, in pixel-seconds.
+pixels lack. A step's `removes` and `leaves` are shortfalls, in pixel-seconds. So this plan says to
+expose for 300 s at the shift 90 90, which removes about four fifths of the shortfall.
+
+## Options and exit codes
 
 - `-n N` or `--max-shifts N` limits the plan. There's no limit by default.
 - `-p N` or `--patches N` lists the N patches with the most shortfall. The default is 20.
 - `-r` or `--route` also lists the plan's shifts in observing order.
 
-It exits with 0 if it printed a report, even one with thin patches, 1 for a mistake in the input, 2
-for a wrong option or a file that it can't read, and 3 if output was lost. If its reader goes away,
-as `| head` does, it ends quietly with 141.
+The command exits with 0 if it printed a report, even one with thin patches. It exits with 1 for a
+mistake in the input, 2 for a wrong option or a file that it can't read, and 3 if output was lost.
+If its reader goes away, as `| head` does, it ends quietly with 141.
 
 ## The input
 
@@ -105,7 +148,19 @@ If the input has `night`, `readout`, `slew` or `goal`, the plan has three more c
 the time from the plan's start to the end of that exposure, and `deep` is the share of the target
 that has then reached the depth. The heading counts only the time of the exposures.
 
+The file examples/hours.txt has all four of those lines, and the command below adds it to the first
+run's input:
+
+```text
+night 900
+readout 20
+slew 2
+goal 99.99
+```
+
     tmp/mosaic examples/camera.txt examples/field.txt examples/hours.txt
+
+This excerpt is the plan's section of that report:
 
 ```text
 Plan (2 further shifts, 600 s)
@@ -121,7 +176,34 @@ The plan lists its shifts by how much they help, which can send the telescope fr
 With `--route`, a section straight after the plan's has the same exposures in the order to take
 them. It's left out if the plan is empty, and the rest of the report doesn't change.
 
+For example, this is examples/strip.txt:
+
 ```text
+# One small sensor has to cover a long strip, and the telescope moves slowly.
+sensor A 0 0 4 4
+target 0 0 22 4
+depth 10
+slew 2
+
+taken 0 0 10
+
+candidate 18 0 10
+candidate  4 0 10
+candidate  8 0 10
+```
+
+    tmp/mosaic examples/strip.txt --route
+
+This excerpt from its report has the plan and the route, which ends 9 s sooner:
+
+```text
+Plan (3 further shifts, 30 s)
+  step  dx  dy  wait  seconds  clock  removes  leaves    deep
+     1  18   0     9       10     19      160     560  36.36%
+     2   4   0     7       10     36      160     400  54.55%
+     3   8   0     2       10     48      160     240  72.73%
+  No candidate removes any more of the shortfall.
+
 Route (ends at 39 s)
   step  dx  dy  wait  seconds  clock
      2   4   0     2       10     12
@@ -145,8 +227,8 @@ the route keeps the plan's order, which always fits, and ends with this line:
 
 ## Time and memory
 
-The work depends on the numbers of edges, exposures and candidates, and not on the area. On four
-cores:
+The work depends on the numbers of edges, exposures and candidates, and not on the area. These
+times were measured on four cores:
 
 | Target | Sensors | Defects | Candidates | Taken + planned | Time | Memory |
 |-|-:|-:|-:|-:|-:|-:|
@@ -169,8 +251,10 @@ them, so **after 1,000 dithers of one deep field, each step takes about 15 s.** 
 
 ## What's proved, and what's tested
 
-The rules below are proved for the report's numbers. Turning those into text is only tested. The
-proofs go by the pixel-by-pixel definitions in src/sky.stet and the format in src/format.stet.
+A proved rule holds for every input, and a tested one has been tried on examples and generated
+inputs. The rules below are proved for the report's numbers. Turning those numbers into text is only
+tested. The proofs go by the pixel-by-pixel definitions in src/sky.stet and the format in
+src/format.stet.
 
 **The input**
 
@@ -231,22 +315,33 @@ shortfall because earlier rows have filled all that it covers.
 How the thin pixels are grouped into patches, on which their count depends, is only tested.
 
 **Where the proofs stop.** They say nothing about a run that overflows or runs out of memory, which
-stops with no report. Overflow is checked at run time wherever it isn't ruled out. These are only
-tested:
+stops with no report. Overflow is checked at run time wherever it isn't ruled out.
 
-- Reading the options, handing each line of each file to the reader, and the file, line and words
-  in a refusal. Generated inputs are split among files and standard input, both as they are and
-  with a bad line put in, and are given each kind of line break.
-- Which words count as numbers, and which number each stands for, since the proofs read them in the
-  same way as the code does.
-- Putting each number, thin mark and ending into its text and its place, and choosing the plan's
-  columns. The whole printed report is compared with that of a slow model, which visits every pixel
-  and has its own printing, both with and without a night, waits, a goal and a route. The line that
-  says a route keeps the plan's order has an example of its own.
-- The shapes of the patches. They're compared with the model's, as is each other stage, with the
-  target cut into tiles of as little as one column.
-- The other exit codes, a camera of real size, and the time and memory taken by long logs, wide
-  fields, very many lines of each kind and long routes.
+- Reading the options and handing each line of each file to the reader are only tested. So are the
+  file, line and words in a refusal. Generated inputs are split among files and standard input, both
+  as they are and with a bad line put in, and are given each kind of line break.
+- Which words count as numbers, and which number each stands for, is only tested, since the proofs
+  read them in the same way as the code does.
+- Putting each number, thin mark and ending into its text and its place is only tested, and so is
+  choosing the plan's columns. The whole printed report is compared with that of a slow model, which
+  visits every pixel and has its own printing, both with and without a night, waits, a goal and a
+  route. The line that says a route keeps the plan's order has examples of its own.
+- The shapes of the patches are only tested. They're compared with the model's, as is each other
+  stage, with the target cut into tiles of as little as one column.
+- The other exit codes and a camera of real size are only tested. So are the time and memory taken
+  by long logs, wide fields, very many lines of each kind and long routes.
+
+## Working on it
+
+These two commands prove the claims and run the tests:
+
+    stet prove --thorough
+    stet test --thorough --scripts
 
 The scripts in slow/ take about a minute each, so `stet test --scripts` leaves them out. Run each in
 an empty folder, with the built program's path in `PROGRAM`.
+
+Start reading at src/results.stet, which runs the stages in turn. Each claim stands beside the code
+that it's about, and every lemma is in src/proofs/. The worked examples in test/cases/ each have an
+input and its whole report, and any file that you add there is tested. NOTES.md lists the rules that
+must always hold, and the finer points of the input and the report.
