@@ -4,7 +4,7 @@ part proofs/planner
 import ./constraints { Constraints, Goal }
 import ./coverage { Coverage }
 import ./outlook { Outlook }
-import ./proofs/sums
+import ./proofs/sums { one_if }
 import ./sky { Exposure, Rect, Survey }
 
 // `candidate` is the exposure's index among the candidates, and `gain` is the shortfall it removes.

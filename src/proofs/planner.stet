@@ -17,17 +17,15 @@ proof fn all_deep_is_deep_enough(survey: Survey, exposures: [Exposure]) {
   claim (survey.deep_area(exposures) == survey.target.area()) == survey.is_deep_enough(exposures)
 
   target = survey.target
-  sums.zero_only_if_all_are(target, (x, y) => if survey.total_at(exposures, x, y) < survey.depth {
-    1
-  } else {
-    0
-  })
-
+  sums.zero_only_if_all_are(
+    target,
+    (x, y) => one_if(survey.total_at(exposures, x, y) < survey.depth),
+  )
   sums.constant(target, 1, (_, _) => 1)
   sums.add(
     target,
-    (x, y) => if survey.total_at(exposures, x, y) >= survey.depth { 1 } else { 0 },
-    (x, y) => if survey.total_at(exposures, x, y) < survey.depth { 1 } else { 0 },
+    (x, y) => one_if(survey.total_at(exposures, x, y) >= survey.depth),
+    (x, y) => one_if(survey.total_at(exposures, x, y) < survey.depth),
     (_, _) => 1,
   )
 }
